@@ -1,0 +1,23 @@
+# Notes
+
+## Open questions
+- **How close is "at their set levels"?** A bank of fixed capacitors at one voltage can't make every
+  ratio exactly. A pack accepts levels only if it can give each head within 3% of what was asked,
+  which keeps any two heads within a tenth of a stop of their ratio. Its reply says what each head
+  will give, and a full flash gives exactly that.
+- **What happens outside matched mode?** The spec doesn't name another mode, but it speaks of weak
+  frames. So there's a free mode, in which the cool heads fire with whatever charge there is.
+- **Can a trigger that fired nothing be sent again, to fire later?** No. A delayed copy would then
+  flash in the wrong frame. It gets its first answer again, and a retake takes a new number.
+- **Do packs share an outlet?** Each is taken to have an outlet of its own, all with the same limit.
+- **How large is a pack, and how fast does a head heat?** The spec gives no figures, so those in
+  README.md are our own.
+
+## Rules that must always hold
+1. Each capacitor feeds at most one head per flash, so no charge is spent twice.
+2. A repeated trigger never fires twice, even after a crash.
+3. In matched mode, all heads fire at their set levels or none does.
+4. An overheated head must cool before it fires again.
+5. A pack never charges faster than its outlet allows.
+6. No frame is brighter than it was set to be, even just after the pack is turned down.
+7. A reply gives what each head really put out, and a weak frame is never called full.
