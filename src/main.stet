@@ -1,0 +1,75 @@
+// flash-packs --port PORT [--data FOLDER]
+//
+// Simulated studio flash packs, driven over UDP. README.md has the protocol.
+//
+// It listens only on this machine, since the protocol has no sign-in, and on an open network a
+// forged sender could turn its replies on someone else.
+import cli
+import net
+import serving
+import system
+import tasks
+import server/saved_state
+import ./commands
+import ./state { database }
+
+const host: Host = "127.0.0.1"
+const max_datagram_size = 512
+
+// Further requests wait in the socket's buffer, and are dropped once that's full.
+const max_requests_at_once = 1_000
+
+data Options is cli.Cli {
+  port: net.Port,   // where to listen, on this machine
+  data: cli.File?,  // the folder that the packs are saved in (data by default)
+}
+
+data Datagram { sender: net.Peer, bytes: List<u8> }
+
+fn next_datagram(socket: net.Socket) -> tasks.Next<Datagram> {
+  var bytes = List<u8>()
+  match Udp.receive(socket, edit bytes, max_datagram_size) {
+    :ok(_, sender) => :ok(Datagram { sender, bytes })
+    :refused | :timed_out => :not_yet
+    :closed | :canceled | :malformed => :done
+  }
+}
+
+fn answer(socket: net.Socket, datagram: Datagram) {
+  reply = commands.respond(datagram.bytes) else return
+
+  // If the reply is lost, here or on its way, the client sends its request again.
+  _ = Udp.reply(socket, datagram.sender, "{reply}\n")
+}
+
+// Returns true if it was canceled, and false if the socket failed.
+fn answer_all(socket: net.Socket) -> Bool {
+  tasks.workers<Datagram>(
+    max_tasks: max_requests_at_once,
+    limits: tasks.request_limits,
+    () => next_datagram(socket),
+    datagram => answer(socket, datagram),
+  )
+  tasks.is_canceled()
+}
+
+// Returns the exit code.
+fn serve(port: net.Port) -> u8 {
+  _serving = serving.begin()
+  socket = net.listen_udp(host, port)
+  Console.line("listening on udp 127.0.0.1:{port}")
+  was_told_to_stop =
+    tasks.cancel_when(() => answer_all(socket), () => { _ = Signal.wait_for_term() })
+  if was_told_to_stop { return 0 }
+  Log.line("the socket failed")
+  1
+}
+
+fn main() -> u8 {
+  system.private_file_modes()  // so that this machine's other users can't read what it saves
+  options = cli.read<Options>("flash-packs")
+  data: Path = options.data?.path() else "data"
+  with saved_state.Store = database.open_in(data) {
+    database.upkeep().run(() => serve(options.port))
+  }
+}

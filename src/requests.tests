@@ -1,0 +1,20 @@
+expect parse("FIRE 1 1") == :fire(1, 1)
+expect parse(" FIRE  1000 9223372036854775807\r\n") == :fire(1000, 9_223_372_036_854_775_807)
+
+test "a command with a wrong argument is malformed" {
+  datagram = each(
+    "FIRE",
+    "FIRE 1",
+    "FIRE 1 1 1",
+    "FIRE 0 1",
+    "FIRE 1001 1",
+    "FIRE 1 0",
+    "FIRE 1 -1",
+    "FIRE 1 9223372036854775808",
+  )
+  expect parse(datagram) fails :malformed
+}
+
+test "anything else is foreign, including our own replies" {
+  expect parse(each("", "fire 1 1", "OK FIRE 1 1", "ERR malformed")) fails :foreign
+}

@@ -1,0 +1,31 @@
+// What's saved, and the rules that every change to it has to follow.
+import server/saved_state
+import server/store
+import ./controller { Controller }
+
+const pack_count = 1_000
+
+pub type PackId = Int where 1 <= it <= pack_count
+
+pub type State {
+  // A pack has no row until its first change.
+  packs: store.Table<PackId, Controller> = store.Table(max_rows: pack_count),
+}
+
+pub State is store.Tables
+
+pub const database = saved_state.Database<State>.new()
+
+pub State is saved_state.Stored {
+  fn rules(before: State, after: State, edit tx: saved_state.Tx) {
+    triggers_stay_used = after.packs.all_changes(before.packs, (_, old_pack, new_pack) => {
+      (new_pack?.last_trigger else 0) >= (old_pack?.last_trigger else 0)
+    })
+
+    tx.guard_rule("a trigger's number can't be used again", triggers_stay_used)
+  }
+}
+
+pub fn State.controller(self, id: PackId) -> Controller { @packs.get(id) else Controller() }
+
+pub fn State.put(edit self, id: PackId, take controller: Controller) { @packs.put(id, controller) }
