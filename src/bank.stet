@@ -35,7 +35,7 @@ pub Wiring is store.Row
 
 // Connects exactly `wanted[head]` units to each head.
 pub fn Wiring.new(wanted: [Units; head_count]) -> Wiring {
-  require wanted.sum() <= bank_units
+  proved require wanted.sum() <= bank_units
   claim every head in 0..head_count { result.units(head) == wanted[head] }
 
   var feeds: [HeadIndex?; 24] = [none; 24], missing = wanted

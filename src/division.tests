@@ -1,0 +1,38 @@
+fn outputs(levels: Levels) -> List<Int>? {
+  division = try Division.choose(levels)
+  List.filled_by(head_count, head => division.output(head))
+}
+
+test "usual ratios are matched exactly, at the highest voltage that will do" {
+  levels: Levels = [300_000, 150_000, 75_000, 37_500]
+  expect outputs(levels) == [300_000, 150_000, 75_000, 37_500]
+  expect Division.choose(levels)?.fill == 9_375  // The weakest head has four units.
+}
+
+test "the whole bank can be used, but no more" {
+  expect outputs([630_000; 4]) == [630_000, 630_000, 630_000, 630_000]
+  expect outputs([0, 2_520_000, 0, 0]) == [0, 2_520_000, 0, 0]
+  expect outputs([1_300_000, 1_300_000, 0, 0]) is none
+}
+
+test "the widest ratio takes all of the tolerance, and a wider one is refused" {
+  expect outputs([1_332_000, 5_000, 0, 0]) == [1_292_399, 5_149, 0, 0]
+  expect outputs([1_333_000, 5_000, 0, 0]) is none
+}
+
+expect outputs([0; 4]) == [0, 0, 0, 0]
+expect outputs([1, 0, 0, 2]) == [1, 0, 0, 2]
+
+type Share = Int where 0 <= it <= 63
+
+test "an exact division is found whenever there is one" (shares: [Share; 4], fill: Fill) {
+  levels: Levels = [shares[0] * fill, shares[1] * fill, shares[2] * fill, shares[3] * fill]
+  expect outputs(levels) == levels.map(level => Int(level))
+}
+
+type StudioLevel = Int where 37_500 <= it <= 600_000
+
+test "any four levels within four stops of 600 J are matched" (wanted: [StudioLevel; 4]) {
+  found = outputs([wanted[0], wanted[1], wanted[2], wanted[3]]) else panic("they were refused")
+  for head, level in wanted { expect 0.97 <= F64(found[head]) / F64(level) <= 1.03 }
+}
