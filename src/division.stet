@@ -19,6 +19,7 @@ pub type Division {
   pub readonly wiring: Wiring,
 }
   claim every head in 0..head_count { is_close(@wiring.units(head) * @fill, @levels[head]) }
+  claim @wiring.units(0) + @wiring.units(1) + @wiring.units(2) + @wiring.units(3) <= bank_units
 
 pub Division is store.Row
 
@@ -26,6 +27,10 @@ fn is_close(output: Energy, level: Energy) -> Bool {
   claim result == (97 * level <= 100 * output <= 103 * level)
 
   100 * (output - level).abs() <= tolerance_percent * level
+}
+
+pub fn Division.all_off() -> Division {
+  Division { levels: [0; head_count], fill: 0, wiring: Wiring([0; head_count]) }
 }
 
 // Returns the closest division that it finds. Of equally close ones, it takes the highest voltage.
@@ -129,4 +134,16 @@ pub fn Division.output(self, head: HeadIndex) -> Energy {
   claim 97 * @levels[head] <= 100 * result <= 103 * @levels[head]
 
   @wiring.units(head) * @fill
+}
+
+// The capacitance that's connected to any head. The rest of the bank is kept empty.
+pub fn Division.units(self) -> Units {
+  @wiring.units(0) + @wiring.units(1) + @wiring.units(2) + @wiring.units(3)
+}
+
+// What the bank holds when it's ready.
+pub fn Division.full_charge(self) -> Energy {
+  claim result == @output(0) + @output(1) + @output(2) + @output(3)
+
+  @units() * @fill
 }

@@ -1,0 +1,49 @@
+const portrait: division.Levels = [400_000, 200_000, 100_000, 0]
+
+fn divided(levels: division.Levels) -> Division {
+  Division.choose(levels) else panic("those levels can be matched")
+}
+
+// An empty pack that's set up for a portrait, which takes 700 J.
+fn set_up(mode: Mode) -> Pack {
+  var pack = Pack()
+  _ = pack.set(mode, divided(portrait))
+  pack
+}
+
+test "a pack whose heads are all off fires nothing" {
+  var pack = Pack()
+  pack.rest(10_000, 1_000)
+  expect pack.fire() == Flash { verdict: :held(:off), outputs: [0; 4] }
+}
+
+test "a matched pack holds its fire, and keeps its charge, until the last millisecond" {
+  var pack = set_up(:matched)
+  expect pack.ready_in(1_000) == 700
+  pack.rest(699, 1_000)
+  expect pack.fire() == Flash { verdict: :held(:charging), outputs: [0; 4] }
+  pack.rest(1, 1_000)
+  expect pack.fire() == Flash { verdict: :full, outputs: portrait }
+  expect pack.charge == 0
+}
+
+test "a free pack fires early, and keeps the ratios" {
+  var pack = set_up(:free)
+  expect pack.fire().verdict == :held(:charging)
+  pack.rest(350, 1_000)
+  expect pack.fire() == Flash { verdict: :weak(:charging), outputs: [200_000, 100_000, 50_000, 0] }
+}
+
+test "turning down dumps the surplus, and the next frame is right at once" {
+  var pack = set_up(each(Mode.all))
+  pack.rest(60_000, 1_000)
+  expect pack.set(pack.mode, divided([100_000, 50_000, 0, 0])) == 550_000
+  expect pack.fire() == Flash { verdict: :full, outputs: [100_000, 50_000, 0, 0] }
+}
+
+test "turning up keeps the charge, so only the difference has to be drawn" {
+  var pack = set_up(:matched)
+  pack.rest(60_000, 1_000)
+  expect pack.set(:matched, divided([0, 0, 0, 1_000_000])) == 0
+  expect pack.ready_in(1_000) == 300
+}
