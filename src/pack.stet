@@ -2,8 +2,9 @@
 must not panic
 
 import server/store
-import ./bank { Energy, Fill, head_count }
+import ./bank { Energy, Fill, HeadIndex, head_count }
 import ./division { Division }
+import ./head { Head }
 import ./quantities { Milliseconds, Watts }
 
 pub type Mode =
@@ -11,7 +12,7 @@ pub type Mode =
   | free     // Each head that can fire does, with whatever charge there is.
 
 // Why a pack can't give a full flash.
-pub type Obstacle = off | charging
+pub type Obstacle = off | hot | charging
 
 pub type Verdict =
   | full            // Every head gave its set level.
@@ -26,6 +27,7 @@ pub type Pack {
 
   // The connected capacitors share this in proportion to their sizes.
   pub readonly charge: Energy,
+  pub readonly heads: [Head; head_count],
 }
   // There's never a surplus, which would make a frame too bright.
   claim @charge <= @division.full_charge()
@@ -33,12 +35,12 @@ pub type Pack {
 pub Pack is store.Row
 
 pub fn Pack.new() -> Pack {
-  Pack { mode: :matched, division: Division.all_off(), charge: 0 }
+  Pack { mode: :matched, division: Division.all_off(), charge: 0, heads: [Head(); head_count] }
 }
 
 // Switches to a new division, keeping as much of the charge as it needs. Returns what was dumped.
 pub fn Pack.set(edit self, mode: Mode, division: Division) -> Energy {
-  claim @mode == mode and @division == division
+  claim @mode == mode and @division == division and @heads == old @heads
   claim @charge + result == old @charge
   claim result == 0 or @charge == division.full_charge()
 
@@ -55,18 +57,42 @@ pub fn Pack.rest(edit self, time: Milliseconds, outlet: Watts) {
   claim old @charge <= @charge <= old @charge + outlet * time
   claim @charge == old @charge + outlet * time or @charge == @division.full_charge()
   claim @mode == old @mode and @division == old @division
+  claim every head in 0..head_count {
+    @heads[head].is_overheated == (time < old @heads[head].ready_in())
+  }
+
+  // The wait that a client is told is long enough, and no longer than it has to be.
+  claim @is_ready() == (time >= old @ready_in(outlet))
 
   @charge = min(@charge + outlet * time, @division.full_charge())
+  for edit head in @heads { head.cool(time) }
 }
 
-pub fn Pack.obstacle(self) -> Obstacle? {
+spec fn Pack.is_ready(self) -> Bool {
+  @charge == @division.full_charge() and every head in 0..head_count {
+    @division.levels[head] == 0 or not @heads[head].is_overheated
+  }
+}
+
+fn Pack.is_on(self, head: HeadIndex) -> Bool { @division.levels[head] > 0 }
+
+fn Pack.obstacle(self) -> Obstacle? {
   if @division.full_charge() == 0 { return :off }
+  for head in 0..head_count {
+    if @is_on(head) and @heads[head].is_overheated { return :hot }
+  }
+
   if @charge < @division.full_charge() { :charging } else { none }
 }
 
 // How long it has to rest before it can give its set levels.
 pub fn Pack.ready_in(self, outlet: Watts) -> Milliseconds {
-  (@division.full_charge() - @charge).ceil_div(outlet)
+  var wait: Milliseconds = (@division.full_charge() - @charge).ceil_div(outlet)
+  for head in 0..head_count {
+    if @is_on(head) { wait = max(wait, @heads[head].ready_in()) }
+  }
+
+  wait
 }
 
 pub fn Pack.fire(edit self) -> Flash {
@@ -78,9 +104,18 @@ pub fn Pack.fire(edit self) -> Flash {
 
   claim @mode == old @mode and @division == old @division
   claim if @mode is :matched { is_as_set or is_dark }
-  claim if old @charge == @division.full_charge() { is_as_set }
+  claim if old @is_ready() { is_as_set }
   claim (result.verdict is :full) == (is_as_set and not is_dark)
   claim (result.verdict is :held(_)) == is_dark
+
+  // An overheated head stays dark, and every other is heated by what it gives.
+  claim every head in 0..head_count {
+    if old @heads[head].is_overheated { result.outputs[head] == 0 and @heads[head].is_overheated }
+  }
+
+  claim every head in 0..head_count {
+    @heads[head].heat == old @heads[head].heat + result.outputs[head]
+  }
 
   // No head is brighter than it was set to be.
   claim every head in 0..head_count { result.outputs[head] <= @division.output(head) }
@@ -94,14 +129,10 @@ pub fn Pack.fire(edit self) -> Flash {
 
   obstacle = @obstacle()
   fill = if @mode is :matched and obstacle is not none { 0 } else { @fill() }
-  outputs: [Energy; head_count] = [
-    @division.wiring.units(0) * fill,
-    @division.wiring.units(1) * fill,
-    @division.wiring.units(2) * fill,
-    @division.wiring.units(3) * fill,
-  ]
+  outputs = [@output(0, fill), @output(1, fill), @output(2, fill), @output(3, fill)]
   spent = outputs[0] + outputs[1] + outputs[2] + outputs[3]
   @charge -= spent
+  for head in 0..head_count { @heads[head].flash(outputs[head]) }
 
   verdict: Verdict = match obstacle {
     none => :full
@@ -110,6 +141,11 @@ pub fn Pack.fire(edit self) -> Flash {
   }
 
   Flash { verdict, outputs }
+}
+
+// An overheated head's part of the charge stays in the bank.
+fn Pack.output(self, head: HeadIndex, fill: Fill) -> Energy {
+  if @heads[head].is_overheated { 0 } else { @division.wiring.units(head) * fill }
 }
 
 // How far the connected capacitors are charged now.

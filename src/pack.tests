@@ -47,3 +47,39 @@ test "turning up keeps the charge, so only the difference has to be drawn" {
   expect pack.set(:matched, divided([0, 0, 0, 1_000_000])) == 0
   expect pack.ready_in(1_000) == 300
 }
+
+// A charged pack whose first head has just overheated. It's set to 2,000 J, and the second to 100.
+fn overheated(mode: Mode) -> Pack {
+  var pack = Pack()
+  _ = pack.set(mode, divided([2_000_000, 100_000, 0, 0]))
+  pack.rest(1_000, 2_100)
+  for _ in 0..7 {
+    expect pack.fire().verdict == :full
+    pack.rest(1_000, 2_100)
+  }
+
+  pack
+}
+
+test "one overheated head holds a matched pack, until it has cooled" {
+  var pack = overheated(:matched)
+  expect pack.fire() == Flash { verdict: :held(:hot), outputs: [0; 4] }
+  expect pack.ready_in(2_100) == 73_000
+  pack.rest(73_000, 2_100)
+  expect pack.fire().verdict == :full
+}
+
+test "a free pack fires without its overheated head, whose charge doesn't go to the others" {
+  var pack = overheated(:free)
+  expect pack.fire() == Flash { verdict: :weak(:hot), outputs: [0, 100_000, 0, 0] }
+  expect pack.charge == 2_000_000
+}
+
+test "turning an overheated head off lets the others fire, but doesn't cool it" {
+  var pack = overheated(:matched)
+  _ = pack.set(:matched, divided([0, 100_000, 0, 0]))
+  expect pack.fire().verdict == :full
+  _ = pack.set(:matched, divided([1_000, 0, 0, 0]))
+  pack.rest(1_000, 2_100)
+  expect pack.fire().verdict == :held(:hot)
+}
