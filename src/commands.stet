@@ -1,6 +1,9 @@
 // Carries out a request. A change is answered only once it's on disk.
+import error
 import server/rules
-import ./controller { Controller, Handled, Number }
+import ./controller { Controller, Handled }
+import ./division { Division }
+import ./replies
 import ./requests
 import ./state { PackId, database }
 
@@ -15,20 +18,37 @@ pub fn respond(datagram: [u8]) -> Text? {
   }
 
   match request {
-    :fire(id, number) => fire(id, number)
+    :set(id, number, mode, levels) => {
+      heading = "SET {id} {number}"
+      division = Division.choose(levels) else return "ERR {heading} unmatchable"
+      reply(
+        heading,
+        replies.setup,
+        () => change(id, controller => controller.set(number, mode, division)),
+      )
+    }
+    :fire(id, number) => reply(
+      "FIRE {id} {number}",
+      replies.shot,
+      () => change(id, controller => controller.trigger(number)),
+    )
   }
 }
 
-fn fire(id: PackId, number: Number) -> Text {
-  heading = "FIRE {id} {number}"
-  handled = change(id, controller => controller.trigger(number)) catch e {
-    Log.line("can't save a trigger: {e}")
+// Makes a change, and words its outcome. The heading lets a client match the reply to its request.
+fn reply<T: Copy + Owned>(
+  heading: Str,
+  describe: fn(T) -> Text,
+  make_change: fn() -> Handled<T> fails error.Error,
+) -> Text {
+  handled = make_change() catch e {
+    Log.line("can't save {heading}: {e}")
     return "ERR {heading} retry"
   }
 
   match handled {
-    :fresh(_) => "OK {heading}"
-    :repeated(_) => "OK {heading} repeat"
+    :fresh(outcome) => "OK {heading} {describe(outcome)}"
+    :repeated(outcome) => "OK {heading} {describe(outcome)} repeat"
     :stale => "ERR {heading} stale"
   }
 }

@@ -136,6 +136,10 @@ pub fn Division.output(self, head: HeadIndex) -> Energy {
   @wiring.units(head) * @fill
 }
 
+pub fn Division.outputs(self) -> [Energy; head_count] {
+  [@output(0), @output(1), @output(2), @output(3)]
+}
+
 // The capacitance that's connected to any head. The rest of the bank is kept empty.
 pub fn Division.units(self) -> Units {
   @wiring.units(0) + @wiring.units(1) + @wiring.units(2) + @wiring.units(3)

@@ -1,5 +1,5 @@
-// A lamp head's heat. All of a flash's energy becomes heat, which the head's fan removes at a steady
-// rate.
+// A lamp head's heat. All of a flash's energy becomes heat, which the head's fan removes at a
+// steady rate.
 must not panic
 
 import server/store
@@ -20,7 +20,9 @@ pub type Head { pub readonly heat: Heat = 0, pub readonly is_overheated: Bool = 
   claim if @is_overheated { @heat > cooled_at }
 
   // However it's used, an overheated head stays so until it has cooled.
-  claim every method { if old @is_overheated and not @is_overheated { @heat <= cooled_at } }
+  claim every method {
+    if old @is_overheated and not @is_overheated { @heat <= cooled_at }
+  }
 
 pub Head is store.Row
 

@@ -13,13 +13,24 @@ fn send(request: Str, client: Str = "camera") -> Text {
 
 test "each pack counts its own triggers, and remembers them through a power failure" {
   with_server(() => {
-    expect send("FIRE 1 7") == "OK FIRE 1 7"
-    expect send("FIRE 2 3") == "OK FIRE 2 3"
+    expect send("FIRE 1 7") == "OK FIRE 1 7 done"
+    expect send("FIRE 2 3") == "OK FIRE 2 3 done"
 
     power_loss()
     start([])
-    expect send("FIRE 1 7") == "OK FIRE 1 7 repeat"
+    expect send("FIRE 1 7") == "OK FIRE 1 7 done repeat"
     expect send("FIRE 1 3") == "ERR FIRE 1 3 stale"
+  })
+}
+
+test "settings are confirmed with what the heads will give, or else refused" {
+  with_server(() => {
+    expect send("SET 1 1 matched 300,150,75,37.5") == "OK SET 1 1 out=300,150,75,37.5 dumped=0"
+    expect send("SET 1 2 matched 1000,333,7,0") == "OK SET 1 2 out=996.567,334.512,6.969,0 dumped=0"
+    expect send("SET 1 3 matched 2000,1,0,0") == "ERR SET 1 3 unmatchable"
+    expect send("SET 1 2 matched 1000,333,7,0")
+      == "OK SET 1 2 out=996.567,334.512,6.969,0 dumped=0 repeat"
+    expect send("SET 1 1 matched 300,150,75,37.5") == "ERR SET 1 1 stale"
   })
 }
 

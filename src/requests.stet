@@ -1,27 +1,48 @@
 // Reads a datagram as a request.
 must not panic
 
+import ./bank { Energy }
 import ./controller { Number }
+import ./division { Levels }
+import ./pack { Mode }
+import ./quantities { Joules }
 import ./state { PackId }
 
-pub type Request = fire(id: PackId, number: Number)
+pub type Request =
+  | set(id: PackId, number: Number, mode: Mode, levels: Levels)
+  | fire(id: PackId, number: Number)
 
 pub type Unreadable =
   | foreign    // It doesn't begin with one of our commands.
   | malformed  // It does, but the rest is wrong.
 
 pub fn parse(datagram: [u8]) -> Request fails Unreadable {
-  match datagram.words().list()[..] {
+  text = datagram.utf8() else fail :foreign
+  match text.words().list()[..] {
+    ["SET", id, number, mode, levels] =>
+      :set(parse_id(id), parse_number(number), parse_mode(mode), parse_levels(levels))
     ["FIRE", id, number] => :fire(parse_id(id), parse_number(number))
-    ["FIRE", ..] => fail :malformed
+    ["SET" | "FIRE", ..] => fail :malformed
     else => fail :foreign
   }
 }
 
-fn parse_id(word: [u8]) -> PackId fails Unreadable {
+fn parse_id(word: Str) -> PackId fails Unreadable {
   PackId.of(parse_number(word)) else fail :malformed
 }
 
-fn parse_number(word: [u8]) -> Number fails Unreadable {
+fn parse_number(word: Str) -> Number fails Unreadable {
   Number.of(word.parse_digits(10) else fail :malformed) else fail :malformed
+}
+
+fn parse_mode(word: Str) -> Mode fails Unreadable { Mode.from_name(word) else fail :malformed }
+
+fn parse_levels(word: Str) -> Levels fails Unreadable {
+  [a, b, c, d] = word.split(',').list()[..] else fail :malformed
+  [parse_level(a), parse_level(b), parse_level(c), parse_level(d)]
+}
+
+fn parse_level(word: Str) -> Energy fails Unreadable {
+  joules = Joules.read(word) else fail :malformed
+  Energy.of(joules.units) else fail :malformed
 }

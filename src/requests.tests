@@ -1,8 +1,17 @@
+expect parse("SET 2 3 free 2520,37.5,0.001,0") == :set(2, 3, :free, [2_520_000, 37_500, 1, 0])
 expect parse("FIRE 1 1") == :fire(1, 1)
 expect parse(" FIRE  1000 9223372036854775807\r\n") == :fire(1000, 9_223_372_036_854_775_807)
 
 test "a command with a wrong argument is malformed" {
   datagram = each(
+    "SET 1 1 matched",
+    "SET 1 1 quick 1,1,1,1",
+    "SET 1 1 free 1,1,1",
+    "SET 1 1 free 1,1,1,",
+    "SET 1 1 free 1,1,1,1,1",
+    "SET 1 1 free -1,1,1,1",
+    "SET 1 1 free 1.0001,1,1,1",
+    "SET 1 1 free 2520.001,0,0,0",
     "FIRE",
     "FIRE 1",
     "FIRE 1 1 1",

@@ -1,0 +1,16 @@
+// The details that follow a reply's heading.
+import ./bank { Energy }
+import ./controller { Setup, Shot }
+import ./quantities { Joules }
+
+pub fn setup(setup: Setup) -> Text {
+  "out={for_each_head(setup.outputs)} dumped={joules(setup.dumped)}"
+}
+
+pub fn shot(_shot: Shot) -> Text { "done" }
+
+fn for_each_head(energies: [Energy]) -> Text { energies.map(energy => joules(energy)).join(",") }
+
+fn joules(millijoules: Int) -> Text { Joules.units(millijoules).text().without_trailing_zeros() }
+
+expect for_each_head([0, 1, 37_500, 100_000]) == "0,0.001,37.5,100"
