@@ -1,15 +1,16 @@
 // Carries out a request. A change is answered only once it's on disk.
 import error
 import server/rules
-import ./controller { Controller, Handled }
+import ./controller { Conditions, Controller, Handled, PackId }
 import ./division { Division }
 import ./replies
 import ./requests
-import ./state { PackId, database }
+import ./state { database }
+import ./studio { Studio }
 
 // Returns the reply, or none if the datagram isn't meant for us. Answering those could start an
 // endless exchange with another server.
-pub fn respond(datagram: [u8]) -> Text? {
+pub fn respond(studio: Studio, datagram: [u8]) -> Text? {
   request = requests.parse(datagram) catch e {
     match e {
       :foreign => return none
@@ -24,13 +25,13 @@ pub fn respond(datagram: [u8]) -> Text? {
       reply(
         heading,
         replies.setup,
-        () => change(id, controller => controller.set(number, mode, division)),
+        () => change(studio, id, (controller, at) => controller.set(number, mode, division, at)),
       )
     }
     :fire(id, number) => reply(
       "FIRE {id} {number}",
       replies.shot,
-      () => change(id, controller => controller.trigger(number)),
+      () => change(studio, id, (controller, at) => controller.trigger(number, at)),
     )
   }
 }
@@ -55,12 +56,13 @@ fn reply<T: Copy + Owned>(
 
 // Runs `act` on a pack's controller, and saves the controller if the request was a fresh one.
 fn change<T: Copy + Owned>(
+  studio: Studio,
   id: PackId,
-  act: pure fn(edit Controller) -> Handled<T> uses nothing,
+  act: pure fn(edit Controller, Conditions) -> Handled<T> uses nothing,
 ) -> Handled<T> {
   database.change(rules.no_caller(), (state, _) => {
     var controller = state.controller(id)
-    handled = act(edit controller)
+    handled = act(edit controller, studio.conditions())
     if handled is :fresh(_) { state.put(id, controller) }
     handled
   })

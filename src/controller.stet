@@ -5,23 +5,38 @@ must not panic
 import server/store
 import ./bank { Energy, head_count }
 import ./division { Division }
-import ./pack { Mode, Pack }
+import ./pack { Flash, Mode, Pack }
+import ./quantities { Milliseconds, Watts }
 
 // A repeat of one of this many latest triggers gets its first answer again.
 const remembered_shots = 32
 
+pub const pack_count = 1_000
+
+pub type PackId = Int where 1 <= it <= pack_count
 pub type Number = Int where it >= 1
 
 // How a numbered request was handled. Only a `fresh` one changes the pack.
 pub type Handled<T> = fresh(T) | repeated(T) | stale
 
-// What came of new settings. `outputs` is what the heads will give in a full flash.
-pub data Setup { number: Number, outputs: [Energy; head_count], dumped: Energy }
+pub data Conditions { now: Milliseconds, outlet: Watts }
 
-pub data Shot { number: Number }
+// What came of new settings. `outputs` is what the heads will give in a full flash.
+pub data Setup {
+  number: Number,
+  outputs: [Energy; head_count],
+  dumped: Energy,
+  ready_in: Milliseconds,
+}
+
+// What came of a trigger.
+pub data Shot { number: Number, flash: Flash, ready_in: Milliseconds }
 
 pub type Controller {
-  pub readonly pack: Pack = Pack(),
+  // The pack is brought up to date only when a request needs it.
+  pack: Pack = Pack(),
+  pub readonly updated_at: Milliseconds = 0,
+
   pub readonly setup: Setup? = none,  // the latest
   pub readonly last_trigger: Int = 0,
   shots: List<Shot> = [],  // The oldest is first.
@@ -33,11 +48,39 @@ pub fn Controller.new() -> Controller { Controller {} }
 
 pub fn Controller.last_setting(self) -> Int { @setup?.number else 0 }
 
+// The pack as it is by now.
+pub fn Controller.pack_at(self, conditions: Conditions) -> Pack {
+  claim result.charge <= @pack.charge + conditions.outlet * max(conditions.now - @updated_at, 0)
+
+  var pack = @pack
+  pack.rest(max(conditions.now - @updated_at, 0), conditions.outlet)
+  pack
+}
+
+fn Controller.catch_up(edit self, conditions: Conditions) {
+  @pack = @pack_at(conditions)
+  @updated_at = max(@updated_at, conditions.now)
+}
+
 // Settings are numbered apart from triggers. A late copy of old ones mustn't change the lighting.
-pub fn Controller.set(edit self, number: Number, mode: Mode, division: Division) -> Handled<Setup> {
+pub fn Controller.set(
+  edit self,
+  number: Number,
+  mode: Mode,
+  division: Division,
+  conditions: Conditions,
+) -> Handled<Setup> {
   claim (result is :fresh(_)) == (number > old @last_setting())
   claim @last_setting() == max(number, old @last_setting())
   claim if result is not :fresh(_) { identical(self, old self) }
+
+  // Changing the settings is no way to skip the wait for charge, or for a head to cool.
+  claim if result is :fresh(setup) {
+    @pack.charge + setup.dumped
+        <= old @pack.charge + conditions.outlet * (@updated_at - old @updated_at)
+      and @updated_at == max(old @updated_at, conditions.now)
+      and @pack.heads == (old self).pack_at(conditions).heads
+  }
 
   // Settings are confirmed only if they're the ones in force.
   claim if result is not :stale {
@@ -50,22 +93,48 @@ pub fn Controller.set(edit self, number: Number, mode: Mode, division: Division)
     return if is_repeat { :repeated(latest) } else { :stale }
   }
 
+  @catch_up(conditions)
   dumped = @pack.set(mode, division)
-  setup = Setup { number, outputs: division.outputs(), dumped }
+  setup = Setup {
+    number,
+    outputs: division.outputs(),
+    dumped,
+    ready_in: @pack.ready_in(conditions.outlet),
+  }
+
   @setup = setup
   :fresh(setup)
 }
 
-pub fn Controller.trigger(edit self, number: Number) -> Handled<Shot> {
+pub fn Controller.trigger(edit self, number: Number, conditions: Conditions) -> Handled<Shot> {
   claim (result is :fresh(_)) == (number > old @last_trigger)
   claim @last_trigger == max(number, old @last_trigger)
   claim if result is not :fresh(_) { identical(self, old self) }
+  claim if result is :fresh(shot) | :repeated(shot) { shot.number == number }
+
+  // All of the light was paid for at the outlet's rate, and no stretch of time is counted twice.
+  claim if result is :fresh(shot) {
+    @pack.charge + shot.flash.total()
+        <= old @pack.charge + conditions.outlet * (@updated_at - old @updated_at)
+      and @updated_at == max(old @updated_at, conditions.now)
+  }
+
+  // A head that was overheated stays dark until it has had its time to cool.
+  claim if result is :fresh(shot) {
+    every head in 0..head_count {
+      if @updated_at - old @updated_at < old @pack.heads[head].ready_in() {
+        shot.flash.outputs[head] == 0
+      }
+    }
+  }
 
   if number <= @last_trigger {
     return :repeated(@shots.first_where(shot => shot.number == number) else return :stale)
   }
 
-  shot = Shot { number }
+  @catch_up(conditions)
+  flash = @pack.fire()
+  shot = Shot { number, flash, ready_in: @pack.ready_in(conditions.outlet) }
   @last_trigger = number
   if @shots.size >= remembered_shots { _ = @shots.remove(0) }
   @shots.push(shot)

@@ -1,4 +1,4 @@
-// flash-packs --port PORT [--data FOLDER]
+// flash-packs --port PORT [--data FOLDER] [--outlet-watts WATTS]
 //
 // Simulated studio flash packs, driven over UDP. README.md has the protocol.
 //
@@ -11,7 +11,9 @@ import system
 import tasks
 import server/saved_state
 import ./commands
+import ./quantities { Watts }
 import ./state { database }
+import ./studio { Studio }
 
 const host: Host = "127.0.0.1"
 const max_datagram_size = 512
@@ -20,8 +22,9 @@ const max_datagram_size = 512
 const max_requests_at_once = 1_000
 
 data Options is cli.Cli {
-  port: net.Port,   // where to listen, on this machine
-  data: cli.File?,  // the folder that the packs are saved in (data by default)
+  port: net.Port,               // where to listen, on this machine
+  data: cli.File?,              // the folder that the packs are saved in (data by default)
+  outlet_watts: Watts = 1_500,  // the most that each pack may draw
 }
 
 data Datagram { sender: net.Peer, bytes: List<u8> }
@@ -35,31 +38,31 @@ fn next_datagram(socket: net.Socket) -> tasks.Next<Datagram> {
   }
 }
 
-fn answer(socket: net.Socket, datagram: Datagram) {
-  reply = commands.respond(datagram.bytes) else return
+fn answer(socket: net.Socket, studio: Studio, datagram: Datagram) {
+  reply = commands.respond(studio, datagram.bytes) else return
 
   // If the reply is lost, here or on its way, the client sends its request again.
   _ = Udp.reply(socket, datagram.sender, "{reply}\n")
 }
 
 // Returns true if it was canceled, and false if the socket failed.
-fn answer_all(socket: net.Socket) -> Bool {
+fn answer_all(socket: net.Socket, studio: Studio) -> Bool {
   tasks.workers<Datagram>(
     max_tasks: max_requests_at_once,
     limits: tasks.request_limits,
     () => next_datagram(socket),
-    datagram => answer(socket, datagram),
+    datagram => answer(socket, studio, datagram),
   )
   tasks.is_canceled()
 }
 
 // Returns the exit code.
-fn serve(port: net.Port) -> u8 {
+fn serve(port: net.Port, studio: Studio) -> u8 {
   _serving = serving.begin()
   socket = net.listen_udp(host, port)
   Console.line("listening on udp 127.0.0.1:{port}")
   was_told_to_stop =
-    tasks.cancel_when(() => answer_all(socket), () => { _ = Signal.wait_for_term() })
+    tasks.cancel_when(() => answer_all(socket, studio), () => { _ = Signal.wait_for_term() })
   if was_told_to_stop { return 0 }
   Log.line("the socket failed")
   1
@@ -70,6 +73,7 @@ fn main() -> u8 {
   options = cli.read<Options>("flash-packs")
   data: Path = options.data?.path() else "data"
   with saved_state.Store = database.open_in(data) {
-    database.upkeep().run(() => serve(options.port))
+    studio = Studio.resume(database.state().latest_update(), options.outlet_watts)
+    database.upkeep().run(() => serve(options.port, studio))
   }
 }

@@ -1,5 +1,8 @@
 // These tests run the real main on a simulated network, disk and clock.
-import server/scenarios { checkpoint, power_loss, send_sigterm, start, udp_connect_to, write_bytes }
+import tasks
+import server/scenarios {
+  checkpoint, kill, move_clock, power_loss, send_sigterm, start, udp_connect_to, wait, write_bytes,
+}
 
 with scenarios
 
@@ -11,26 +14,93 @@ fn send(request: Str, client: Str = "camera") -> Text {
   write_bytes(client, request, 5s).bytes().utf8_lossy().trim_end()
 }
 
+// At the default 1,500 W, this takes a second to charge.
+const portrait = "800,400,200,100"
+
+fn set_up(pack: Int) {
+  expect send("SET {pack} 1 matched {portrait}")
+    == "OK SET {pack} 1 out={portrait} dumped=0 ready_ms=1000"
+}
+
+// Sets up pack 1, and sends its first trigger exactly this long after the settings.
+fn trigger_after(delay: Duration, mode: Str) -> Text {
+  _ = send("FIRE 9 1")  // This waits for the server to start.
+  (_, reply) = tasks.all(
+    () => send("SET 1 1 {mode} {portrait}", "desk"),
+    () => {
+      wait(delay)
+      send("FIRE 1 1")
+    },
+  )
+  reply
+}
+
+test "a matched pack holds a trigger that comes too soon, and says when to retake" {
+  with_server(() => {
+    expect trigger_after(100ms, "matched") == "OK FIRE 1 1 held:charging out=0,0,0,0 ready_ms=900"
+    wait(900ms)
+    expect send("FIRE 1 2") == "OK FIRE 1 2 full out={portrait} ready_ms=1000"
+  })
+}
+
+test "a free pack fires too soon, and reports a weak frame" {
+  with_server(() => {
+    expect trigger_after(500ms, "free")
+      == "OK FIRE 1 1 weak:charging out=400,200,100,50 ready_ms=1000"
+  })
+}
+
+test "a weak outlet charges slowly" {
+  scenarios.run(main, settings: ["--port", "8090", "--outlet-watts", "100"], () => {
+    expect trigger_after(100ms, "matched") == "OK FIRE 1 1 held:charging out=0,0,0,0 ready_ms=14900"
+  })
+}
+
 test "each pack counts its own triggers, and remembers them through a power failure" {
   with_server(() => {
-    expect send("FIRE 1 7") == "OK FIRE 1 7 done"
-    expect send("FIRE 2 3") == "OK FIRE 2 3 done"
+    set_up(1)
+    wait(1s)
+    expect send("FIRE 1 7") == "OK FIRE 1 7 full out={portrait} ready_ms=1000"
+    expect send("FIRE 2 3") == "OK FIRE 2 3 held:off out=0,0,0,0 ready_ms=0"
 
     power_loss()
     start([])
-    expect send("FIRE 1 7") == "OK FIRE 1 7 done repeat"
+    expect send("FIRE 1 7") == "OK FIRE 1 7 full out={portrait} ready_ms=1000 repeat"
     expect send("FIRE 1 3") == "ERR FIRE 1 3 stale"
+    wait(1s)
+    expect send("FIRE 1 8") == "OK FIRE 1 8 full out={portrait} ready_ms=1000"
+  })
+}
+
+test "neither a restart nor a change of the date cools an overheated head" {
+  with_server(() => {
+    expect send("SET 1 1 matched 2400,0,0,0").starts_with("OK")
+    for number in 1..=6 {
+      wait(1_600ms)
+      expect send("FIRE 1 {number}").contains(" full ")
+    }
+
+    kill()
+    move_clock(1h)
+    start([])
+    move_clock(1h)
+    expect send("FIRE 1 7").starts_with("OK FIRE 1 7 held:hot out=0,0,0,0")
+    move_clock(-3h)
+    wait(76s)
+    expect send("FIRE 1 8").contains(" full ")
   })
 }
 
 test "settings are confirmed with what the heads will give, or else refused" {
   with_server(() => {
-    expect send("SET 1 1 matched 300,150,75,37.5") == "OK SET 1 1 out=300,150,75,37.5 dumped=0"
-    expect send("SET 1 2 matched 1000,333,7,0") == "OK SET 1 2 out=996.567,334.512,6.969,0 dumped=0"
+    set_up(1)
+    wait(1s)
+    confirmation = "OK SET 1 2 out=996.567,334.512,6.969,0 dumped=161.952 ready_ms=0"
+    expect send("SET 1 2 matched 1000,333,7,0") == confirmation
     expect send("SET 1 3 matched 2000,1,0,0") == "ERR SET 1 3 unmatchable"
-    expect send("SET 1 2 matched 1000,333,7,0")
-      == "OK SET 1 2 out=996.567,334.512,6.969,0 dumped=0 repeat"
-    expect send("SET 1 1 matched 300,150,75,37.5") == "ERR SET 1 1 stale"
+    expect send("SET 1 2 matched 1000,333,7,0") == "{confirmation} repeat"
+    expect send("SET 1 1 matched {portrait}") == "ERR SET 1 1 stale"
+    expect send("FIRE 1 1").starts_with("OK FIRE 1 1 full out=996.567,334.512,6.969,0 ")
   })
 }
 

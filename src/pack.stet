@@ -21,6 +21,8 @@ pub type Verdict =
 
 pub data Flash { verdict: Verdict, outputs: [Energy; head_count] }
 
+pub spec fn Flash.total(self) -> Int { @outputs[0] + @outputs[1] + @outputs[2] + @outputs[3] }
+
 pub type Pack {
   pub readonly mode: Mode,
   pub readonly division: Division,
@@ -121,8 +123,7 @@ pub fn Pack.fire(edit self) -> Flash {
   claim every head in 0..head_count { result.outputs[head] <= @division.output(head) }
 
   // The light is exactly what left the bank, and a head gets only its own capacitors' part of it.
-  claim @charge + result.outputs[0] + result.outputs[1] + result.outputs[2] + result.outputs[3]
-    == old @charge
+  claim @charge + result.total() == old @charge
   claim every head in 0..head_count {
     result.outputs[head] * @division.units() <= old @charge * @division.wiring.units(head)
   }

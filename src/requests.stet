@@ -2,11 +2,10 @@
 must not panic
 
 import ./bank { Energy }
-import ./controller { Number }
+import ./controller { Number, PackId }
 import ./division { Levels }
 import ./pack { Mode }
 import ./quantities { Joules }
-import ./state { PackId }
 
 pub type Request =
   | set(id: PackId, number: Number, mode: Mode, levels: Levels)

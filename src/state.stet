@@ -1,11 +1,8 @@
 // What's saved, and the rules that every change to it has to follow.
 import server/saved_state
 import server/store
-import ./controller { Controller }
-
-const pack_count = 1_000
-
-pub type PackId = Int where 1 <= it <= pack_count
+import ./controller { Controller, PackId, pack_count }
+import ./quantities { Milliseconds }
 
 pub type State {
   // A pack has no row until its first change.
@@ -29,3 +26,8 @@ pub State is saved_state.Stored {
 pub fn State.controller(self, id: PackId) -> Controller { @packs.get(id) else Controller() }
 
 pub fn State.put(edit self, id: PackId, take controller: Controller) { @packs.put(id, controller) }
+
+// The simulated time of the last change to any pack.
+pub fn State.latest_update(self) -> Milliseconds {
+  @packs.all().values().map(controller => controller.updated_at).max() else 0
+}

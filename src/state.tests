@@ -10,7 +10,7 @@ fn is_allowed(make_edit: fn(edit State)) -> Bool {
 
 fn after_trigger(number: controller.Number) -> Controller {
   var pack = Controller()
-  _ = pack.trigger(number)
+  _ = pack.trigger(number, controller.Conditions { now: 0, outlet: 1_000 })
   pack
 }
 
