@@ -33,6 +33,8 @@ pub fn respond(studio: Studio, datagram: [u8]) -> Text? {
       replies.shot,
       () => change(studio, id, (controller, at) => controller.trigger(number, at)),
     )
+    :status(id) =>
+      "OK STATUS {id} {replies.status(database.state().controller(id), studio.conditions())}"
   }
 }
 

@@ -104,6 +104,22 @@ test "settings are confirmed with what the heads will give, or else refused" {
   })
 }
 
+test "the status shows a pack as it is now" {
+  with_server(() => {
+    expect send("STATUS 1")
+      == "OK STATUS 1 last_set=0 last_fire=0 mode=matched out=0,0,0,0 "
+        + "feeds=------------------------ charge=0 heat=0,0,0,0 cool_ms=0,0,0,0 ready_ms=0"
+
+    expect send("SET 1 4 free {portrait}").starts_with("OK")
+    wait(1s)
+    expect send("FIRE 1 9").contains(" full ")
+    wait(8s)
+    expect send("STATUS 1")
+      == "OK STATUS 1 last_set=4 last_fire=9 mode=free out={portrait} "
+        + "feeds=112-13--24--3---4------- charge=1500 heat=0,0,0,0 cool_ms=0,0,0,0 ready_ms=0"
+  })
+}
+
 test "only our own commands get a reply" {
   with_server(() => {
     expect send("FIRE now") == "ERR malformed"

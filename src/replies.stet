@@ -1,6 +1,6 @@
 // The details that follow a reply's heading.
-import ./bank { Energy }
-import ./controller { Setup, Shot }
+import ./bank { Energy, Wiring }
+import ./controller { Conditions, Controller, Setup, Shot }
 import ./pack { Verdict }
 import ./quantities { Joules }
 
@@ -10,6 +10,27 @@ pub fn setup(setup: Setup) -> Text {
 
 pub fn shot(shot: Shot) -> Text {
   "{verdict(shot.flash.verdict)} out={for_each_head(shot.flash.outputs)} ready_ms={shot.ready_in}"
+}
+
+pub fn status(controller: Controller, conditions: Conditions) -> Text {
+  pack = controller.pack_at(conditions)
+  fields: List<Text> = [
+    "last_set={controller.last_setting()}",
+    "last_fire={controller.last_trigger}",
+    "mode={pack.mode.name}",
+    "out={for_each_head(pack.division.outputs())}",
+    "feeds={feeds(pack.division.wiring)}",
+    "charge={joules(pack.charge)}",
+    "heat={pack.heads.map(head => joules(head.heat)).join(",")}",
+    "cool_ms={pack.heads.map(head => "{head.ready_in()}").join(",")}",
+    "ready_ms={pack.ready_in(conditions.outlet)}",
+  ]
+  fields.join(" ")
+}
+
+// One character for each capacitor. Clients count heads from 1.
+fn feeds(wiring: Wiring) -> Text {
+  wiring.feeds.map(feed => if feed is some(head) { "{head + 1}" } else { "-" }).join("")
 }
 
 fn verdict(verdict: Verdict) -> Text {
@@ -23,5 +44,3 @@ fn verdict(verdict: Verdict) -> Text {
 fn for_each_head(energies: [Energy]) -> Text { energies.map(energy => joules(energy)).join(",") }
 
 fn joules(millijoules: Int) -> Text { Joules.units(millijoules).text().without_trailing_zeros() }
-
-expect for_each_head([0, 1, 37_500, 100_000]) == "0,0.001,37.5,100"

@@ -10,6 +10,7 @@ import ./quantities { Joules }
 pub type Request =
   | set(id: PackId, number: Number, mode: Mode, levels: Levels)
   | fire(id: PackId, number: Number)
+  | status(id: PackId)
 
 pub type Unreadable =
   | foreign    // It doesn't begin with one of our commands.
@@ -21,7 +22,8 @@ pub fn parse(datagram: [u8]) -> Request fails Unreadable {
     ["SET", id, number, mode, levels] =>
       :set(parse_id(id), parse_number(number), parse_mode(mode), parse_levels(levels))
     ["FIRE", id, number] => :fire(parse_id(id), parse_number(number))
-    ["SET" | "FIRE", ..] => fail :malformed
+    ["STATUS", id] => :status(parse_id(id))
+    ["SET" | "FIRE" | "STATUS", ..] => fail :malformed
     else => fail :foreign
   }
 }

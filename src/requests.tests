@@ -1,4 +1,5 @@
 expect parse("SET 2 3 free 2520,37.5,0.001,0") == :set(2, 3, :free, [2_520_000, 37_500, 1, 0])
+expect parse("STATUS 4") == :status(4)
 expect parse("FIRE 1 1") == :fire(1, 1)
 expect parse(" FIRE  1000 9223372036854775807\r\n") == :fire(1000, 9_223_372_036_854_775_807)
 
@@ -12,6 +13,8 @@ test "a command with a wrong argument is malformed" {
     "SET 1 1 free -1,1,1,1",
     "SET 1 1 free 1.0001,1,1,1",
     "SET 1 1 free 2520.001,0,0,0",
+    "STATUS",
+    "STATUS 1 1",
     "FIRE",
     "FIRE 1",
     "FIRE 1 1 1",
