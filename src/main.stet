@@ -17,6 +17,7 @@ import ./studio { Studio }
 
 const host: Host = "127.0.0.1"
 const max_datagram_size = 512
+const request_timeout = 10s
 
 // Further requests wait in the socket's buffer, and are dropped once that's full.
 const max_requests_at_once = 1_000
@@ -51,7 +52,8 @@ fn answer_all(socket: net.Socket, studio: Studio) -> Bool {
     max_tasks: max_requests_at_once,
     limits: tasks.request_limits,
     () => next_datagram(socket),
-    datagram => answer(socket, studio, datagram),
+    // A shutdown takes no new requests, but answers those that have begun.
+    datagram => tasks.uncanceled(request_timeout, () => answer(socket, studio, datagram)),
   )
   tasks.is_canceled()
 }

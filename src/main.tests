@@ -1,7 +1,8 @@
 // These tests run the real main on a simulated network, disk and clock.
 import tasks
 import server/scenarios {
-  checkpoint, kill, move_clock, power_loss, send_sigterm, start, udp_connect_to, wait, write_bytes,
+  checkpoint, kill, move_clock, power_loss, send_sigterm, set_disk_fault, start, udp_connect_to,
+  wait, write_bytes,
 }
 
 with scenarios
@@ -134,5 +135,112 @@ test "the server stops promptly when it's told to" {
     since = checkpoint()
     send_sigterm()
     expect since.exit_codes() == [0] and checkpoint().at - since.at < 1000
+  })
+}
+
+// ## Races and failures
+
+const full_frame = "OK FIRE 1 1 full out={portrait} ready_ms=1000"
+
+fn with_charged_pack(scenario: fn()) {
+  with_server(() => {
+    set_up(1)
+    wait(1s)
+    scenario()
+  })
+}
+
+test "copies of a trigger that arrive together fire once" {
+  with_charged_pack(() => {
+    replies = simulate(only: [], () => tasks.map_index(3, i => send("FIRE 1 1", "camera-{i}")))
+    expect replies.sorted() == [full_frame, "{full_frame} repeat", "{full_frame} repeat"]
+  })
+}
+
+test "two triggers that arrive together don't both get the charge" {
+  with_charged_pack(() => {
+    replies = simulate(only: [], () => tasks.map([1, 2], n => send("FIRE 1 {n}", "camera-{n}")))
+    expect replies.count(reply => reply.contains(" full out={portrait} ")) == 1
+    expect replies[1].contains(" held:charging ") or replies[0] == "ERR FIRE 1 1 stale"
+  })
+}
+
+test "a trigger that races new settings gets the old ones or the new, and never a mix" {
+  with_charged_pack(() => {
+    (fired, set) = simulate(only: [], () => {
+      tasks.all(() => send("FIRE 1 1"), () => send("SET 1 2 matched 0,0,50,250", "desk"))
+    })
+
+    if fired == full_frame {
+      expect set.contains(" dumped=0 ")
+    } else {
+      expect fired == "OK FIRE 1 1 full out=0,0,50,250 ready_ms=200"
+        and set.contains(" dumped=1200 ")
+    }
+  })
+}
+
+test "whatever fails, a trigger that's sent again fires once" {
+  with_charged_pack(() => {
+    replies = simulate(() => tasks.map_index(2, i => send("FIRE 1 1", "camera-{i}")))
+    wait(1s)  // A restart loses the charging since the last save.
+    retry = send("FIRE 1 1", "camera-again")
+    if replies.any(reply => reply.starts_with("OK")) { expect retry == "{full_frame} repeat" }
+    expect retry.starts_with(full_frame)
+    expect (replies + [retry]).count(reply => reply == full_frame) <= 1
+
+    power_loss()
+    start([])
+    expect send("FIRE 1 1", "camera-later") == "{full_frame} repeat"
+  })
+}
+
+test "a repeat isn't answered before the first trigger is on disk" {
+  with_charged_pack(() => {
+    set_disk_fault(:slow(3s))
+    (first, second, _) = tasks.all(
+      () => send("FIRE 1 1"),
+      () => {
+        wait(500ms)
+        send("FIRE 1 1", "impatient")
+      },
+      () => {
+        wait(2s)
+        power_loss()
+      },
+    )
+    expect first == "" and second == ""
+  })
+}
+
+test "while the disk is full nothing fires, but repeats and the status are answered" {
+  with_charged_pack(() => {
+    expect send("FIRE 1 1") == full_frame
+    wait(1s)
+    set_disk_fault(:full)
+    expect send("FIRE 1 2") == "ERR FIRE 1 2 retry"
+    expect send("FIRE 1 1") == "{full_frame} repeat"
+    status = send("STATUS 1")
+    expect status.contains(" last_fire=1 ") and status.contains(" charge=1500 ")
+
+    set_disk_fault(:ok)
+    expect send("FIRE 1 2") == "OK FIRE 1 2 full out={portrait} ready_ms=1000"
+  })
+}
+
+test "a trigger that a shutdown interrupts fires once" {
+  with_charged_pack(() => {
+    set_disk_fault(:slow(1s))
+    (first, _) = tasks.all(
+      () => send("FIRE 1 1"),
+      () => {
+        wait(100ms)
+        send_sigterm()
+      },
+    )
+    expect first == full_frame
+    set_disk_fault(:ok)
+    start([])
+    expect send("FIRE 1 1") == "{full_frame} repeat"
   })
 }

@@ -1,7 +1,8 @@
 // The world around the packs: their outlets, and the time.
 //
-// Simulated time passes at the real rate, and only while the server runs. It doesn't follow the
-// date, so setting the machine's clock can neither cool a head nor stall a pack.
+// Simulated time passes at the real rate, and after a restart goes on from the last saved change.
+// It doesn't follow the date, so setting the machine's clock can neither cool a head nor stall a
+// pack.
 import ./controller { Conditions }
 import ./quantities { Milliseconds, Watts }
 
