@@ -41,6 +41,7 @@ pub type Controller {
   pub readonly last_trigger: Int = 0,
   shots: List<Shot> = [],  // The oldest is first.
 }
+  claim every method { @last_trigger >= old @last_trigger }
 
 pub Controller is store.Row
 
@@ -87,6 +88,10 @@ pub fn Controller.set(
     @pack.mode == mode and @pack.division.levels == division.levels
   }
 
+  claim if result is :fresh(setup) {
+    every head in 0..head_count { setup.outputs[head] == @pack.division.output(head) }
+  }
+
   if @setup is some(latest) and number <= latest.number {
     is_repeat =
       number == latest.number and mode == @pack.mode and division.levels == @pack.division.levels
@@ -111,6 +116,12 @@ pub fn Controller.trigger(edit self, number: Number, conditions: Conditions) -> 
   claim @last_trigger == max(number, old @last_trigger)
   claim if result is not :fresh(_) { identical(self, old self) }
   claim if result is :fresh(shot) | :repeated(shot) { shot.number == number }
+
+  // In matched mode the reply shows the confirmed levels, or no light at all.
+  claim @pack.mode == old @pack.mode and @pack.division == old @pack.division
+  claim if result is :fresh(shot) and @pack.mode is :matched {
+    shot.flash.outputs == @pack.division.outputs() or shot.flash.total() == 0
+  }
 
   // All of the light was paid for at the outlet's rate, and no stretch of time is counted twice.
   claim if result is :fresh(shot) {

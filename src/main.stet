@@ -11,9 +11,14 @@ import system
 import tasks
 import server/saved_state
 import ./commands
+import ./controller
+import ./pack
 import ./quantities { Watts }
 import ./state { database }
 import ./studio { Studio }
+
+// A pack can be fired only by way of the check on its trigger's number.
+claim never uses pack.Pack.fire except [controller.Controller.trigger]
 
 const host: Host = "127.0.0.1"
 const max_datagram_size = 512

@@ -4,7 +4,7 @@ must not panic
 import server/store
 import ./bank { Energy, Fill, HeadIndex, head_count }
 import ./division { Division }
-import ./head { Head }
+import ./head { Head, cooling_watts }
 import ./quantities { Milliseconds, Watts }
 
 pub type Mode =
@@ -61,6 +61,7 @@ pub fn Pack.rest(edit self, time: Milliseconds, outlet: Watts) {
   claim @mode == old @mode and @division == old @division
   claim every head in 0..head_count {
     @heads[head].is_overheated == (time < old @heads[head].ready_in())
+      and @heads[head].heat == max(old @heads[head].heat - cooling_watts * time, 0)
   }
 
   // The wait that a client is told is long enough, and no longer than it has to be.
@@ -126,6 +127,16 @@ pub fn Pack.fire(edit self) -> Flash {
   claim @charge + result.total() == old @charge
   claim every head in 0..head_count {
     result.outputs[head] * @division.units() <= old @charge * @division.wiring.units(head)
+  }
+
+  // Even in a weak frame, the heads that fire keep their ratios.
+  claim every a in 0..head_count {
+    every b in 0..head_count {
+      old @heads[a].is_overheated
+        or old @heads[b].is_overheated
+        or result.outputs[a] * @division.wiring.units(b)
+          == result.outputs[b] * @division.wiring.units(a)
+    }
   }
 
   obstacle = @obstacle()

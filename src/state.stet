@@ -19,7 +19,8 @@ pub State is saved_state.Stored {
       (new_pack?.last_trigger else 0) >= (old_pack?.last_trigger else 0)
     })
 
-    tx.guard_rule("a trigger's number can't be used again", triggers_stay_used)
+    kept = tx.keeps_rule("a trigger's number can't be used again", triggers_stay_used)
+    proved require kept
   }
 }
 
