@@ -1,0 +1,83 @@
+// Runs the built server on real sockets, at its largest: every pack, each with a full memory of
+// shots. Then it kills the server, and checks that a new one remembers them.
+//
+// It starts in an empty folder, with the program's path in PROGRAM and a free port in PORT.
+import exec
+import net
+import settings
+import tasks
+
+const pack_count = 1_000
+const remembered_shots = 32
+const clients_at_once = 50
+const portrait = "300,150,75,37.5"
+
+fn start_server(port: net.Port) -> exec.Child {
+  program = Env.get("PROGRAM") else panic("PROGRAM isn't set")
+  command = exec.any_program(program, ["--port", "{port}"])
+  :started(server) = exec.start(command, exec.Start { output: :pipe, error: :inherit })
+    else panic("the server didn't start")
+  if Exec.stream(server, :output)?.next() is none { panic("the server didn't start") }
+  server
+}
+
+// Loopback loses nothing at this load, so a request is sent only once.
+fn ask(socket: net.Socket, request: Str) -> Text {
+  if Udp.write(socket, request) is not :sent { panic("can't send {request}") }
+  var reply = List<u8>()
+  if tasks.limit_waits(30s, () => Udp.receive(socket, edit reply, 512)) is not :ok(_, _) {
+    panic("no reply to {request}")
+  }
+
+  reply.utf8_lossy().trim_end()
+}
+
+fn connect(port: net.Port) -> net.Socket {
+  :ok(socket) = Udp.connect("127.0.0.1", port) else panic("can't open a socket")
+  socket
+}
+
+// Shoots faster than the pack can charge, and returns the replies.
+fn shoot(port: net.Port, pack: Int) -> List<Text> {
+  socket = connect(port)
+  confirmation = ask(socket, "SET {pack} 1 matched {portrait}")
+  if confirmation != "OK SET {pack} 1 out={portrait} dumped=0 ready_ms=375" {
+    panic("{confirmation}")
+  }
+
+  _ = tasks.sleep(376ms)
+
+  var replies = List<Text>()
+  for number in 1..=remembered_shots {
+    reply = ask(socket, "FIRE {pack} {number}")
+    is_full = reply.starts_with("OK FIRE {pack} {number} full out={portrait} ")
+    is_held = reply.starts_with("OK FIRE {pack} {number} held:charging out=0,0,0,0 ")
+    if not (is_full or (is_held and number > 1)) { panic("{reply}") }
+    replies.push(reply)
+  }
+
+  replies
+}
+
+fn check_repeats(port: net.Port, pack: Int, first_replies: [Text]) {
+  socket = connect(port)
+  for index, first in first_replies {
+    reply = ask(socket, "FIRE {pack} {index + 1}")
+    if reply != "{first} repeat" { panic("{first} was repeated as {reply}") }
+  }
+}
+
+fn main() {
+  port = settings.port("PORT") else panic("PORT isn't set")
+  first_server = start_server(port)
+  replies = tasks.map_index(pack_count, max_tasks: clients_at_once, index => shoot(port, index + 1))
+  _ = exec.stop(first_server, :kill, 10s)
+
+  server = start_server(port)
+  _ = tasks.map_index(
+    pack_count,
+    max_tasks: clients_at_once,
+    index => check_repeats(port, index + 1, replies[index]),
+  )
+  if exec.stop(server, :term, 10s) is not :exited(0) { panic("the server didn't stop cleanly") }
+}
