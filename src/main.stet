@@ -78,6 +78,7 @@ fn serve(port: net.Port, studio: Studio) -> u8 {
 fn main() -> u8 {
   system.private_file_modes()  // so that this machine's other users can't read what it saves
   options = cli.read<Options>("flash-packs")
+  if options.port == 0 { fail cli.invalid("flash-packs", "--port must be 1 to 65535") }
   data: Path = options.data?.path() else "data"
   with saved_state.Store = database.open_in(data) {
     studio = Studio.resume(database.state().latest_update(), options.outlet_watts)

@@ -130,6 +130,14 @@ test "only our own commands get a reply" {
   })
 }
 
+test "port 0 is refused, since clients couldn't find it" {
+  scenarios.run(main, autostart: false, settings: ["--port", "0"], () => {
+    since = checkpoint()
+    start([])
+    expect since.exit_codes() == [2]
+  })
+}
+
 test "the server stops promptly when it's told to" {
   with_server(() => {
     since = checkpoint()

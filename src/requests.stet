@@ -17,7 +17,7 @@ pub type Unreadable =
   | malformed  // It does, but the rest is wrong.
 
 pub fn parse(datagram: [u8]) -> Request fails Unreadable {
-  text = datagram.utf8() else fail :foreign
+  text = datagram.utf8_lossy()
   match text.words().list()[..] {
     ["SET", id, number, mode, levels] =>
       :set(parse_id(id), parse_number(number), parse_mode(mode), parse_levels(levels))

@@ -30,3 +30,12 @@ test "a command with a wrong argument is malformed" {
 test "anything else is foreign, including our own replies" {
   expect parse(each("", "fire 1 1", "OK FIRE 1 1", "ERR malformed")) fails :foreign
 }
+
+expect parse(concat(["FIRE 1 ", [0xff]])) fails :malformed
+
+test "a damaged request is read or refused" (is_set: Bool, rest: List<u8>) {
+  _ = parse(concat([if is_set { "SET 1 1 free " } else { "FIRE " }, rest])) catch e {
+    expect e is :malformed
+    return
+  }
+}
