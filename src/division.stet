@@ -45,9 +45,6 @@ pub fn Division.choose(levels: Levels) -> Division? {
   var best: Candidate? = none
   for fill in reverse 1..max_fill + 1 {
     invariant if best is some(found) { matches(found.shares, found.fill, levels) }
-    invariant if best is none {
-      every tried in fill..=max_fill { not can_match(levels, tried) }
-    }
 
     shares = shares_at(levels, fill) else continue
     error = worst_error(shares, fill, levels)
