@@ -21,3 +21,16 @@
 5. A pack never charges faster than its outlet allows.
 6. No frame is brighter than it was set to be, even just after the pack is turned down.
 7. A reply gives what each head really put out, and a weak frame is never called full.
+
+## Other rules
+- A new pack is matched, empty and cold, with every head off. A trigger still uses up its number.
+- After a restart, the packs go on from the last change that was saved to any of them. The time since
+  then is lost, so a pack may need to charge or cool again, but is never ready early.
+- An overheated head that's turned off doesn't hold up the others.
+- In free mode, an overheated head's part of the charge stays in the bank, and counts toward the next
+  frame.
+- Of equally close divisions, a pack takes the one with the highest voltage.
+- Charging, and moving charge to a new division, lose no energy. Heat doesn't dim a head.
+- An unmatchable SET doesn't use up its number.
+- While the disk is full, no pack fires or takes new settings. STATUS and repeats are still answered.
+- A shutdown finishes the requests that have begun, for up to 10 seconds each.

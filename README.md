@@ -1,5 +1,94 @@
 # Portrait studio flash packs
-A UDP server that simulates studio flash packs. SPEC.md says what it's for.
+A UDP server that simulates 1,000 studio flash packs, each with four heads. Capture software sends
+power levels and numbered triggers, and gets back what each head really put out.
 
     stet build
-    tmp/main --port 7400 --data data
+    tmp/main --port 7400
+
+It listens on 127.0.0.1 only, and has no sign-in. `--data FOLDER` is where the packs are saved
+(`data` by default), and `--outlet-watts N` is the most that each pack may draw (1,500 by default).
+Then, in another bash:
+
+    exec 3<>/dev/udp/127.0.0.1/7400
+    ask() { echo "$*" >&3; head -n 1 <&3; }
+
+    ask SET 1 1 matched 800,400,200,100  # OK SET 1 1 out=800,400,200,100 dumped=0 ready_ms=1000
+    sleep 1.1
+    ask FIRE 1 1                         # OK FIRE 1 1 full out=800,400,200,100 ready_ms=1000
+    ask FIRE 1 2                         # OK FIRE 1 2 held:charging out=0,0,0,0 ready_ms=…
+    ask FIRE 1 1                         # OK FIRE 1 1 full out=800,400,200,100 ready_ms=1000 repeat
+    sleep 1.1
+    ask SET 1 2 matched 400,200,100,50   # OK SET 1 2 out=400,200,100,50 dumped=750 ready_ms=0
+
+## A pack
+- **The bank** holds 2,520 J in 24 capacitors, four each of 320, 160, 80, 40, 20 and 10 J. Those in
+  use share one voltage, which can be set in 10,000 steps. The division among the heads sets their
+  ratios, and the voltage sets the power.
+- **Charging** draws the outlet's limit until the set levels are reached. Turning up keeps the charge
+  that's there, and turning down dumps the surplus at once.
+- **A head** is heated by all that it puts out, and cools at 100 W. It overheats at 12,000 J, and then
+  can't fire until it's down to 6,000 J.
+- **In `matched` mode,** all heads fire at their set levels or none does. **In `free` mode,** the heads
+  that aren't overheated fire with whatever charge there is, in their set ratios.
+
+## The protocol
+A request is one datagram of text, of at most 512 bytes, and so is its reply. PACK is 1 to 1000.
+Energy is in joules (watt-seconds), with up to three decimals, and a list has a value for each head.
+
+| Request | Reply |
+|-|-|
+| `SET PACK N MODE LEVELS` | `OK SET PACK N out=LIST dumped=J ready_ms=T` |
+| `FIRE PACK N` | `OK FIRE PACK N VERDICT out=LIST ready_ms=T` |
+| `STATUS PACK` | `OK STATUS PACK last_set=N last_fire=N mode=MODE out=LIST feeds=WIRING charge=J heat=LIST cool_ms=LIST ready_ms=T` |
+
+- **SET** takes four levels from 0, which is off, to 2520. Its `out` is the *set levels*: what the heads
+  will give in every full flash, each within 3% of what was asked.
+- **FIRE**'s `out` is what the heads gave. The verdict is `full`, `weak:WHY` if there was less light than
+  was set, or `held:WHY` if there was none. WHY is `off` if every level is 0, `hot` if a head that's on
+  is overheated, and otherwise `charging`.
+- **`ready_ms`** is how long until the pack can give its set levels, so it says when to retake a frame.
+- **STATUS**'s `feeds` has a character for each capacitor, from the largest: its head (1 to 4), or `-`.
+  `cool_ms` is how long each overheated head still needs.
+
+**N** is from 1 to 2^63 − 1, and has to rise, though it may skip. Each pack counts SET and FIRE
+separately. Start above the numbers that STATUS gives, and wait for a pack's reply before sending it
+the next request. If no reply comes, send the same request again. A repeat of the latest SET, or of
+one of the latest 32 triggers, gets its first reply with ` repeat` at the end. A retake needs a new N.
+
+| Error | Meaning |
+|-|-|
+| `ERR SET PACK N unmatchable` | No division comes within 3%. The levels are too much for the bank, or too far apart (about 260 to 1 is the widest). Nothing changed. |
+| `ERR … PACK N stale` | The number isn't new, and this isn't a repeat that's remembered. Nothing changed. |
+| `ERR … PACK N retry` | Saving failed, so it may or may not have happened. Send it again with the same N. |
+| `ERR malformed` | The command's arguments are wrong. Nothing changed. |
+
+A datagram that's too long, or doesn't begin with one of these commands, gets no reply.
+
+## What's proved
+These hold for every input to a pack's controller, given the time that it's told.
+- Each capacitor feeds at most one head, as the wiring's type can't say otherwise. No head gets more
+  than its own capacitors hold, and the light is exactly what left the bank.
+- A trigger changes the pack only if its number is higher than any before, nothing else fires a pack,
+  and no saved change lowers that number. The store also checks that last rule on every change.
+- In matched mode, all heads fire at their set levels or none does. A pack that's charged and cool
+  does fire them, and a frame is called full exactly when it has those levels and isn't dark.
+- An overheated head stays dark until it has cooled, whatever settings are sent meanwhile.
+- A pack gains no more energy than its outlet allows in the time that has passed.
+- No head is ever brighter than its set level, and in a weak frame the heads that fire keep their ratios.
+- Set levels are within 3% of those that were asked for, and levels are refused only if no division
+  at any voltage step comes that close.
+- Reading a request and running a pack never panic.
+
+## What's only tested
+- That a trigger is on disk before it's answered, and fires once through races, crashes, power
+  failures and a failing disk. That a repeat gets the first reply.
+- The clock, including restarts and changes of the date, and the `ready_ms` in replies.
+- That an exact division is chosen when there is one.
+- The reason that's given for a weak or held frame, and the text of requests and replies.
+- Whole shoots against a plain model, and the built server with all 1,000 packs in use.
+
+## The code
+In src/, each of these builds on the ones before it: `bank` (capacitors and switches), `division`
+(matching levels), `head` (heat), `pack` (charge and flashes) and `controller` (numbered requests).
+None of them waits or reads a clock. Around them are `requests` and `replies` (the text), `state`
+(what's saved), `studio` (time and outlets), `commands` and `main` (the socket).
