@@ -117,6 +117,18 @@ pub fn Controller.trigger(edit self, number: Number, conditions: Conditions) -> 
   claim if result is not :fresh(_) { identical(self, old self) }
   claim if result is :fresh(shot) | :repeated(shot) { shot.number == number }
 
+  // What's reported is the pack's own flash, so all that `Pack.fire` claims is true of it.
+  claim Pack.fire.calls.size == if result is :fresh(_) { 1 } else { 0 }
+  claim if result is :fresh(shot) {
+    any Pack.fire(_) returned flash { flash == shot.flash }
+  }
+
+  // A trigger that waited as long as it had to gets the confirmed levels.
+  claim if result is :fresh(shot)
+      and @updated_at - old @updated_at >= old @pack.ready_in(conditions.outlet) {
+    shot.flash.outputs == @pack.division.outputs()
+  }
+
   // In matched mode the reply shows the confirmed levels, or no light at all.
   claim @pack.mode == old @pack.mode and @pack.division == old @pack.division
   claim if result is :fresh(shot) and @pack.mode is :matched {
