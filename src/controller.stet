@@ -43,6 +43,16 @@ pub type Controller {
 }
   claim every method { @last_trigger >= old @last_trigger }
 
+  // Only time cools a head, and only cooling ends its overheating.
+  claim every method {
+    every head in 0..head_count {
+      @pack.heads[head].heat >= (old @pack.heads[head]).heat_after(@updated_at - old @updated_at)
+        and if (old @pack.heads[head]).is_hot_after(@updated_at - old @updated_at) {
+          @pack.heads[head].is_overheated
+        }
+    }
+  }
+
 pub Controller is store.Row
 
 pub fn Controller.new() -> Controller { Controller {} }
@@ -51,7 +61,10 @@ pub fn Controller.last_setting(self) -> Int { @setup?.number else 0 }
 
 // The pack as it is by now.
 pub fn Controller.pack_at(self, conditions: Conditions) -> Pack {
-  claim result.charge <= @pack.charge + conditions.outlet * max(conditions.now - @updated_at, 0)
+  spec time = max(conditions.now - @updated_at, 0)
+  claim result.charge == min(@pack.charge + conditions.outlet * time, @pack.division.full_charge())
+  claim result.mode == @pack.mode and result.division == @pack.division
+  claim every head in 0..head_count { result.heads[head].follows(@pack.heads[head], time, 0) }
 
   var pack = @pack
   pack.rest(max(conditions.now - @updated_at, 0), conditions.outlet)
@@ -145,9 +158,20 @@ pub fn Controller.trigger(edit self, number: Number, conditions: Conditions) -> 
   // A head that was overheated stays dark until it has had its time to cool.
   claim if result is :fresh(shot) {
     every head in 0..head_count {
-      if @updated_at - old @updated_at < old @pack.heads[head].ready_in() {
+      if (old @pack.heads[head]).is_hot_after(@updated_at - old @updated_at) {
         shot.flash.outputs[head] == 0
       }
+    }
+  }
+
+  // The pack keeps all of the heat that's due, whether the frame was full, weak or held.
+  claim if result is :fresh(shot) {
+    every head in 0..head_count {
+      @pack.heads[head].follows(
+        old @pack.heads[head],
+        @updated_at - old @updated_at,
+        shot.flash.outputs[head],
+      )
     }
   }
 

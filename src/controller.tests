@@ -37,6 +37,21 @@ test "a repeat of a trigger that was held doesn't fire, even once the pack is re
   expect controller.trigger(2, at(500)) is :fresh(retake) and retake.flash.verdict == :full
 }
 
+test "triggers that are held don't shorten a hot head's wait, though the bank is full" {
+  var controller = Controller()
+  _ = controller.set(1, each(Mode.all), one_head(2_000_000), at(0))
+  for number in 1..=7 { _ = controller.trigger(number, at(2_000 * number)) }
+
+  // The seventh flash, at 14 s, left 12,800 J of heat, which takes 68 s to fall to 6,000.
+  for index, now in [20_000, 20_001, 81_999] {
+    expect controller.trigger(8 + index, at(now)) is :fresh(shot)
+      and shot.flash.verdict == :held(:hot)
+      and shot.ready_in == 82_000 - now
+  }
+
+  expect controller.trigger(11, at(82_000)) is :fresh(retake) and retake.flash.verdict == :full
+}
+
 test "time that passed under the old settings doesn't charge the pack for the new ones" {
   var controller = Controller()
   _ = controller.set(1, :matched, one_head(100_000), at(0))

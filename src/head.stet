@@ -28,6 +28,20 @@ pub Head is store.Row
 
 pub fn Head.new() -> Head { Head {} }
 
+// What README.md says of a head that has rested for `time`. These have their own copy of its
+// figures, so that a slip in the constants above breaks a proof.
+pub spec fn Head.heat_after(self, time: Int) -> Int { max(@heat - 100 * time, 0) }
+
+pub spec fn Head.is_hot_after(self, time: Int) -> Bool {
+  @is_overheated and @heat_after(time) > 6_000_000
+}
+
+// Whether this is what `before` becomes by resting for `time`, and then putting out `light`.
+pub spec fn Head.follows(self, before: Head, time: Int, light: Int) -> Bool {
+  @heat == before.heat_after(time) + light
+    and @is_overheated == (before.is_hot_after(time) or @heat >= 12_000_000)
+}
+
 pub fn Head.flash(edit self, energy: Energy) {
   proved require energy == 0 or not @is_overheated
   claim @heat == old @heat + energy
@@ -47,5 +61,7 @@ pub fn Head.cool(edit self, time: Milliseconds) {
 
 // How long it has to cool before it can fire.
 pub fn Head.ready_in(self) -> Milliseconds {
+  claim every time: Milliseconds { @is_hot_after(time) == (time < result) }
+
   if @is_overheated { (@heat - cooled_at).ceil_div(cooling_watts) } else { 0 }
 }

@@ -64,6 +64,8 @@ pub fn Pack.rest(edit self, time: Milliseconds, outlet: Watts) {
       and @heads[head].heat == max(old @heads[head].heat - cooling_watts * time, 0)
   }
 
+  claim every head in 0..head_count { @heads[head].follows(old @heads[head], time, 0) }
+
   // The wait that a client is told is long enough, and no longer than it has to be.
   claim @is_ready() == (time >= old @ready_in(outlet))
 
@@ -117,7 +119,7 @@ pub fn Pack.fire(edit self) -> Flash {
   }
 
   claim every head in 0..head_count {
-    @heads[head].heat == old @heads[head].heat + result.outputs[head]
+    @heads[head].follows(old @heads[head], 0, result.outputs[head])
   }
 
   // No head is brighter than it was set to be.
