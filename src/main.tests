@@ -92,6 +92,23 @@ test "neither a restart nor a change of the date cools an overheated head" {
   })
 }
 
+test "after a restart, a busy pack goes on charging, and an idle one keeps the time it rested" {
+  with_server(() => {
+    (idle, busy) = each((1, 2), (2, 1))
+    set_up(idle)
+    wait(1m)
+    set_up(busy)
+
+    power_loss()
+    wait(1m)
+    start([])
+    expect send("FIRE {busy} 1").starts_with("OK FIRE {busy} 1 held:charging ")
+    expect send("FIRE {idle} 1") == "OK FIRE {idle} 1 full out={portrait} ready_ms=1000"
+    wait(1s)
+    expect send("FIRE {busy} 2") == "OK FIRE {busy} 2 full out={portrait} ready_ms=1000"
+  })
+}
+
 test "settings are confirmed with what the heads will give, or else refused" {
   with_server(() => {
     set_up(1)

@@ -30,5 +30,13 @@ pub fn State.put(edit self, id: PackId, take controller: Controller) { @packs.pu
 
 // The simulated time of the last change to any pack.
 pub fn State.latest_update(self) -> Milliseconds {
+  // A pack that's ahead of this would stand still after a restart, until the time caught up.
+  claim every id: PackId {
+    if @packs.row(id) is some(pack) { pack.updated_at <= result }
+  }
+
+  // A time that's later than every pack's would charge and cool them for free.
+  claim result == 0 or any id: PackId { @packs.row(id)?.updated_at == result }
+
   @packs.all().values().map(controller => controller.updated_at).max() else 0
 }
