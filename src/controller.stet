@@ -41,6 +41,18 @@ pub type Controller {
   pub readonly last_trigger: Int = 0,
   shots: List<Shot> = [],  // The oldest is first.
 }
+  // Only triggers that have happened are remembered, and each has one answer.
+  claim @shots.size <= remembered_shots
+  claim every shot in @shots { shot.number <= @last_trigger }
+
+  // allow(slow-guard): there are at most 32.
+  claim every j in 0..@shots.size {
+    every i in 0..j { @shots[i].number < @shots[j].number }
+  }
+
+  // The confirmation that a repeated SET gets is still true of the pack.
+  claim if @setup is some(setup) { setup.outputs == @pack.division.outputs() }
+
   claim every method { @last_trigger >= old @last_trigger }
 
   // Only time cools a head, and only cooling ends its overheating.
@@ -87,6 +99,14 @@ pub fn Controller.set(
   claim (result is :fresh(_)) == (number > old @last_setting())
   claim @last_setting() == max(number, old @last_setting())
   claim if result is not :fresh(_) { identical(self, old self) }
+  claim @last_trigger == old @last_trigger and @shots == old @shots
+
+  // A repeat of the latest settings gets their first answer.
+  claim if result is :fresh(setup) | :repeated(setup) { @setup == setup and setup.number == number }
+  claim (result is :repeated(_))
+    == (number == old @last_setting()
+      and mode == old @pack.mode
+      and division.levels == old @pack.division.levels)
 
   // Changing the settings is no way to skip the wait for charge, or for a head to cool.
   claim if result is :fresh(setup) {
@@ -129,6 +149,15 @@ pub fn Controller.trigger(edit self, number: Number, conditions: Conditions) -> 
   claim @last_trigger == max(number, old @last_trigger)
   claim if result is not :fresh(_) { identical(self, old self) }
   claim if result is :fresh(shot) | :repeated(shot) { shot.number == number }
+
+  claim @setup == old @setup
+
+  // The answer is remembered as it was given, with the 31 before it, and a repeat gets just that.
+  claim if result is :fresh(shot) { @shots == (old @shots).last_items(31) + [shot] }
+  claim if result is :repeated(shot) { (old @shots).has(shot) }
+  claim every shot in old @shots {
+    if shot.number == number { result == :repeated(shot) }
+  }
 
   // What's reported is the pack's own flash, so all that `Pack.fire` claims is true of it.
   claim Pack.fire.calls.size == if result is :fresh(_) { 1 } else { 0 }

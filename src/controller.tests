@@ -37,6 +37,21 @@ test "a repeat of a trigger that was held doesn't fire, even once the pack is re
   expect controller.trigger(2, at(500)) is :fresh(retake) and retake.flash.verdict == :full
 }
 
+test "a repeat reports the flash that happened, though the settings have changed since" {
+  var controller = Controller()
+  _ = controller.set(1, :free, one_head(500_000), at(0))
+  :fresh(weak) = controller.trigger(1, at(250)) else panic("that's a new trigger")
+  expect weak.flash == Flash { verdict: :weak(:charging), outputs: [250_000, 0, 0, 0] }
+
+  _ = controller.set(2, :matched, one_head(100_000), at(300))
+  :fresh(full) = controller.trigger(3, at(400)) else panic("that's a new trigger")
+  expect full.flash == Flash { verdict: :full, outputs: [100_000, 0, 0, 0] }
+
+  expect controller.trigger(1, at(900)) == :repeated(weak)
+  expect controller.trigger(2, at(900)) == :stale
+  expect controller.trigger(3, at(900)) == :repeated(full)
+}
+
 test "triggers that are held don't shorten a hot head's wait, though the bank is full" {
   var controller = Controller()
   _ = controller.set(1, each(Mode.all), one_head(2_000_000), at(0))
