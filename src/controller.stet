@@ -33,13 +33,13 @@ pub data Setup {
 pub data Shot { number: Number, flash: Flash, ready_in: Milliseconds }
 
 pub type Controller {
-  // The pack is brought up to date only when a request needs it.
-  pack: Pack = Pack(),
+  // The pack is brought up to date only when a request needs it, so `pack_at` says how it is now.
+  pub readonly pack: Pack = Pack(),
   pub readonly updated_at: Milliseconds = 0,
 
   pub readonly setup: Setup? = none,  // the latest
   pub readonly last_trigger: Int = 0,
-  shots: List<Shot> = [],  // The oldest is first.
+  pub readonly shots: List<Shot> = [],  // The oldest is first.
 }
   // Only triggers that have happened are remembered, and each has one answer.
   claim @shots.size <= remembered_shots

@@ -15,12 +15,61 @@ pub const database = saved_state.Database<State>.new()
 
 pub State is saved_state.Stored {
   fn rules(before: State, after: State, edit tx: saved_state.Tx) {
-    triggers_stay_used = after.packs.all_changes(before.packs, (_, old_pack, new_pack) => {
-      (new_pack?.last_trigger else 0) >= (old_pack?.last_trigger else 0)
-    })
+    kept_triggers = tx.keeps_rule(
+      "a trigger's number can't be used again",
+      all_packs(before, after, keeps_triggers),
+    )
+    proved require kept_triggers
 
-    kept = tx.keeps_rule("a trigger's number can't be used again", triggers_stay_used)
-    proved require kept
+    kept_settings =
+      tx.keeps_rule("a SET's number can't be used again", all_packs(before, after, keeps_settings))
+    proved require kept_settings
+
+    kept_time = tx.keeps_rule("a pack's time can't go back", all_packs(before, after, keeps_time))
+    proved require kept_time
+
+    kept_answers = tx.keeps_rule(
+      "a trigger's answer can't be rewritten",
+      all_packs(before, after, keeps_answers),
+    )
+    proved require kept_answers
+
+    kept_heat = tx.keeps_rule("only time cools a head", all_packs(before, after, keeps_heat))
+    proved require kept_heat
+  }
+}
+
+// Whether every pack that changed keeps a rule. One that has no row counts as new.
+inline fn all_packs(before: State, after: State, rule: fn(Controller, Controller) -> Bool) -> Bool {
+  after.packs.all_changes(before.packs, (_, was, now) => {
+    rule(was else Controller(), now else Controller())
+  })
+}
+
+fn keeps_triggers(was: Controller, now: Controller) -> Bool { now.last_trigger >= was.last_trigger }
+
+// Other settings take a higher number.
+fn keeps_settings(was: Controller, now: Controller) -> Bool {
+  now.last_setting() > was.last_setting()
+    or (now.setup == was.setup
+      and now.pack.mode == was.pack.mode
+      and now.pack.division == was.pack.division)
+}
+
+fn keeps_time(was: Controller, now: Controller) -> Bool { now.updated_at >= was.updated_at }
+
+fn keeps_answers(was: Controller, now: Controller) -> Bool {
+  now.shots.all(shot => shot.number > was.last_trigger or was.shots.has(shot))
+}
+
+// This has its own copy of README.md's figures, so it doesn't share a slip with the heads.
+fn keeps_heat(was: Controller, now: Controller) -> Bool {
+  cooling = 100 * (now.updated_at - was.updated_at)
+  every index, head in was.pack.heads {
+    now.pack.heads[index].heat >= head.heat - cooling
+      and (now.pack.heads[index].is_overheated
+        or not head.is_overheated
+        or head.heat - cooling <= 6_000_000)
   }
 }
 
