@@ -26,6 +26,9 @@
 - A new pack is matched, empty and cold, with every head off. A trigger still uses up its number.
 - After a restart, the packs go on from the last change that was saved to any of them. The time since
   then is lost, so a pack may need to charge or cool again, but is never ready early.
+- A new `--outlet-watts` counts from the restart, and time before it counts at the old limit. The
+  server saves the new limit first, and doesn't start if it can't. Data that doesn't say what its limit
+  was is taken to have had 1 W.
 - An overheated head that's turned off doesn't hold up the others.
 - In free mode, an overheated head's part of the charge stays in the bank, and counts toward the next
   frame.

@@ -33,8 +33,10 @@ pub fn respond(studio: Studio, datagram: [u8]) -> Text? {
       replies.shot,
       () => change(studio, id, (controller, at) => controller.trigger(number, at)),
     )
-    :status(id) =>
-      "OK STATUS {id} {replies.status(database.state().controller(id), studio.conditions())}"
+    :status(id) => {
+      state = database.state()
+      "OK STATUS {id} {replies.status(state.controller(id), state.conditions(studio.now()))}"
+    }
   }
 }
 
@@ -64,7 +66,7 @@ fn change<T: Copy + Owned>(
 ) -> Handled<T> {
   database.change(rules.no_caller(), (state, _) => {
     var controller = state.controller(id)
-    handled = act(edit controller, studio.conditions())
+    handled = act(edit controller, state.conditions(studio.now()))
     if handled is :fresh(_) { state.put(id, controller) }
     handled
   })

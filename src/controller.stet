@@ -83,7 +83,18 @@ pub fn Controller.pack_at(self, conditions: Conditions) -> Pack {
   pack
 }
 
-fn Controller.catch_up(edit self, conditions: Conditions) {
+// Whether this is `was` brought up to date, with nothing else changed.
+pub spec fn Controller.is_caught_up(self, was: Controller, conditions: Conditions) -> Bool {
+  @pack == was.pack_at(conditions)
+    and @updated_at == max(was.updated_at, conditions.now)
+    and @setup == was.setup
+    and @last_trigger == was.last_trigger
+    and @shots == was.shots
+}
+
+pub fn Controller.catch_up(edit self, conditions: Conditions) {
+  claim @is_caught_up(old self, conditions)
+
   @pack = @pack_at(conditions)
   @updated_at = max(@updated_at, conditions.now)
 }

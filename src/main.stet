@@ -9,6 +9,7 @@ import net
 import serving
 import system
 import tasks
+import server/rules
 import server/saved_state
 import ./commands
 import ./controller
@@ -81,7 +82,11 @@ fn main() -> u8 {
   if options.port == 0 { fail cli.invalid("flash-packs", "--port must be 1 to 65535") }
   data: Path = options.data?.path() else "data"
   with saved_state.Store = database.open_in(data) {
-    studio = Studio.resume(database.state().latest_update(), options.outlet_watts)
+    if database.state().outlet != options.outlet_watts {
+      database.change(rules.no_caller(), (state, _) => state.plug_in(options.outlet_watts))
+    }
+
+    studio = Studio.resume(database.state().latest_update())
     database.upkeep().run(() => serve(options.port, studio))
   }
 }

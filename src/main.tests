@@ -109,6 +109,33 @@ test "after a restart, a busy pack goes on charging, and an idle one keeps the t
   })
 }
 
+fn start_with_outlet(watts: Watts) { start(["--port", "8090", "--outlet-watts", "{watts}"]) }
+
+test "a stronger outlet doesn't charge a pack for time that passed on the old one" {
+  with_server(() => {
+    start_with_outlet(10)
+    expect send("SET 1 1 matched {portrait}").ends_with(" ready_ms=150000")
+    wait(10s)
+    _ = send("FIRE 2 1")  // This saves the time, at which pack 1 has 100 J.
+
+    start_with_outlet(1_500)
+    expect send("FIRE 1 1").starts_with("OK FIRE 1 1 held:charging ")
+    wait(1s)
+    expect send("FIRE 1 2") == "OK FIRE 1 2 full out={portrait} ready_ms=1000"
+  })
+}
+
+test "a weaker outlet doesn't take back the charge that the old one gave" {
+  with_server(() => {
+    set_up(1)
+    wait(1s)
+    _ = send("FIRE 2 1")
+
+    start_with_outlet(10)
+    expect send("FIRE 1 1") == "OK FIRE 1 1 full out={portrait} ready_ms=150000"
+  })
+}
+
 test "settings are confirmed with what the heads will give, or else refused" {
   with_server(() => {
     set_up(1)
@@ -250,6 +277,16 @@ test "while the disk is full nothing fires, but repeats and the status are answe
 
     set_disk_fault(:ok)
     expect send("FIRE 1 2") == "OK FIRE 1 2 full out={portrait} ready_ms=1000"
+  })
+}
+
+test "a server that's restarted on a full disk still answers repeats" {
+  with_charged_pack(() => {
+    expect send("FIRE 1 1") == full_frame
+    kill()
+    set_disk_fault(:full)
+    start([])
+    expect send("FIRE 1 1") == "{full_frame} repeat"
   })
 }
 

@@ -1,12 +1,16 @@
 // What's saved, and the rules that every change to it has to follow.
 import server/saved_state
 import server/store
-import ./controller { Controller, PackId, pack_count }
-import ./quantities { Milliseconds }
+import ./controller { Conditions, Controller, PackId, pack_count }
+import ./quantities { Milliseconds, Watts }
 
 pub type State {
   // A pack has no row until its first change.
   packs: store.Table<PackId, Controller> = store.Table(max_rows: pack_count),
+
+  // The limit that every pack has charged at since its last change. Until one is saved it's the
+  // least there is, so that no pack is ready early.
+  pub readonly outlet: Watts = 1,
 }
 
 pub State is store.Tables
@@ -36,6 +40,12 @@ pub State is saved_state.Stored {
 
     kept_heat = tx.keeps_rule("only time cools a head", all_packs(before, after, keeps_heat))
     proved require kept_heat
+
+    kept_charge = tx.keeps_rule(
+      "a pack can't charge faster than its outlet allows",
+      all_packs(before, after, (was, now) => keeps_charge(was, now, before.outlet)),
+    )
+    proved require kept_charge
   }
 }
 
@@ -73,6 +83,14 @@ fn keeps_heat(was: Controller, now: Controller) -> Bool {
   }
 }
 
+fn keeps_charge(was: Controller, now: Controller, outlet: Watts) -> Bool {
+  now.pack.charge <= was.pack.charge + outlet * (now.updated_at - was.updated_at)
+}
+
+pub fn State.conditions(self, now: Milliseconds) -> Conditions {
+  Conditions { now, outlet: @outlet }
+}
+
 pub fn State.controller(self, id: PackId) -> Controller { @packs.get(id) else Controller() }
 
 pub fn State.put(edit self, id: PackId, take controller: Controller) { @packs.put(id, controller) }
@@ -88,4 +106,33 @@ pub fn State.latest_update(self) -> Milliseconds {
   claim result == 0 or any id: PackId { @packs.row(id)?.updated_at == result }
 
   @packs.all().values().map(controller => controller.updated_at).max() else 0
+}
+
+// Moves the packs to other outlets. Each is first brought up to date on its old one, or the time
+// that it has been idle would count at the new rate.
+pub fn State.plug_in(edit self, outlet: Watts) {
+  claim @outlet == outlet
+  claim every id: PackId {
+    if (old @packs).row(id) is some(was) {
+      @packs.row(id) is some(now)
+        and now.is_caught_up(was, (old self).conditions((old self).latest_update()))
+    } else {
+      @packs.row(id) is none
+    }
+  }
+
+  conditions = @conditions(@latest_update())
+  for next in 1..pack_count + 1 {
+    invariant every id: PackId {
+      if id < next and (old @packs).row(id) is some(was) {
+        @packs.row(id) is some(now) and now.is_caught_up(was, conditions)
+      } else {
+        identical(@packs.row(id), (old @packs).row(id))
+      }
+    }
+
+    _ = @packs.update(next, controller => controller.catch_up(conditions))
+  }
+
+  @outlet = outlet
 }

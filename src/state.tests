@@ -25,7 +25,7 @@ fn Controller.then_set(
 
 // Returns the rule that refuses this edit, when pack 1 starts out as `was`.
 fn refusal(was: Controller, make_edit: fn(edit State)) -> Text? {
-  var before = State {}
+  var before = State { outlet: 1_000 }
   before.put(1, was)
   var after = copy before, tx = saved_state.fake_tx("", Moment.epoch())
   make_edit(edit after)
@@ -89,6 +89,32 @@ test "no change may cool a head faster than time does" {
   }
 
   expect refusal_to_replace(hot, warm) == rule
+}
+
+test "no change may charge a pack faster than the outlet that it was on" {
+  was = Controller().then_set(1)
+  outlet: Watts = each(1_000, 1_001)
+  var now = copy was
+  now.catch_up(Conditions { now: 100, outlet })
+  refused = refusal(was, state => {
+    state.plug_in(outlet)
+    state.put(1, now)
+  })
+
+  if outlet == 1_000 {
+    expect refused is none
+  } else {
+    expect refused == "a pack can't charge faster than its outlet allows"
+  }
+}
+
+test "a pack that's moved to another outlet has just the charge that the old one gave it" {
+  var state = State { outlet: 1_000 }
+  state.put(1, Controller().then_set(1))
+  state.put(2, Controller().then_fire(1, now: 500))
+  state.plug_in(each(10, 10_000))
+  expect state.controller(1).pack_at(state.conditions(500)).charge == 500_000
+  expect state.controller(1).pack_at(state.conditions(501)).charge == 500_000 + state.outlet
 }
 
 test "the time goes on from the latest change, whichever pack had it" {

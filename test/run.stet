@@ -1,5 +1,6 @@
 // Runs the built server on real sockets, at its largest: every pack, each with a full memory of
-// shots. Then it kills the server, and checks that a new one remembers them.
+// shots. Then it kills the server, and checks that a new one remembers them. That one has
+// other outlets, so it begins with the largest change there is, which edits every pack.
 //
 // It starts in an empty folder, with the program's path in PROGRAM and a free port in PORT.
 import exec
@@ -12,9 +13,9 @@ const remembered_shots = 32
 const clients_at_once = 50
 const portrait = "300,150,75,37.5"
 
-fn start_server(port: net.Port) -> exec.Child {
+fn start_server(port: net.Port, outlet_watts: Int) -> exec.Child {
   program = Env.get("PROGRAM") else panic("PROGRAM isn't set")
-  command = exec.any_program(program, ["--port", "{port}"])
+  command = exec.any_program(program, ["--port", "{port}", "--outlet-watts", "{outlet_watts}"])
   :started(server) = exec.start(command, exec.Start { output: :pipe, error: :inherit })
     else panic("the server didn't start")
   if Exec.stream(server, :output)?.next() is none { panic("the server didn't start") }
@@ -69,11 +70,11 @@ fn check_repeats(port: net.Port, pack: Int, first_replies: [Text]) {
 
 fn main() {
   port = settings.port("PORT") else panic("PORT isn't set")
-  first_server = start_server(port)
+  first_server = start_server(port, 1_500)
   replies = tasks.map_index(pack_count, max_tasks: clients_at_once, index => shoot(port, index + 1))
   _ = exec.stop(first_server, :kill, 10s)
 
-  server = start_server(port)
+  server = start_server(port, 2_000)
   _ = tasks.map_index(
     pack_count,
     max_tasks: clients_at_once,
