@@ -127,6 +127,13 @@ pub fn Controller.set(
       and @pack.heads == (old self).pack_at(conditions).heads
   }
 
+  // Only a surplus is dumped, and the wait is that of the pack under its new settings.
+  claim if result is :fresh(setup) {
+    @pack.charge + setup.dumped == (old self).pack_at(conditions).charge
+      and (setup.dumped == 0 or @pack.charge == division.full_charge())
+      and setup.ready_in == @pack.ready_in(conditions.outlet)
+  }
+
   // Settings are confirmed only if they're the ones in force.
   claim if result is not :stale {
     @pack.mode == mode and @pack.division.levels == division.levels
@@ -172,9 +179,13 @@ pub fn Controller.trigger(edit self, number: Number, conditions: Conditions) -> 
 
   // What's reported is the pack's own flash, so all that `Pack.fire` claims is true of it.
   claim Pack.fire.calls.size == if result is :fresh(_) { 1 } else { 0 }
+  claim before Pack.fire(pack) { pack == (old self).pack_at(conditions) }
   claim if result is :fresh(shot) {
     any Pack.fire(_) returned flash { flash == shot.flash }
   }
+
+  // The wait is that of the pack as the flash left it, which `Pack.rest` proves exact.
+  claim if result is :fresh(shot) { shot.ready_in == @pack.ready_in(conditions.outlet) }
 
   // A trigger that waited as long as it had to gets the confirmed levels.
   claim if result is :fresh(shot)
@@ -193,6 +204,11 @@ pub fn Controller.trigger(edit self, number: Number, conditions: Conditions) -> 
     @pack.charge + shot.flash.total()
         <= old @pack.charge + conditions.outlet * (@updated_at - old @updated_at)
       and @updated_at == max(old @updated_at, conditions.now)
+  }
+
+  // No charge goes missing either.
+  claim if result is :fresh(shot) {
+    @pack.charge + shot.flash.total() == (old self).pack_at(conditions).charge
   }
 
   // A head that was overheated stays dark until it has had its time to cool.

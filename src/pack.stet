@@ -113,6 +113,20 @@ pub fn Pack.fire(edit self) -> Flash {
   claim (result.verdict is :full) == (is_as_set and not is_dark)
   claim (result.verdict is :held(_)) == is_dark
 
+  // The reason says what to do about the frame: turn a head on, let one cool, or wait for charge.
+  spec is_off = every head in 0..head_count { (old @division).levels[head] == 0 }
+  spec has_hot_head = any head in 0..head_count {
+    (old @division).levels[head] > 0 and old @heads[head].is_overheated
+  }
+
+  claim if result.verdict is :weak(reason) | :held(reason) {
+    match reason {
+      :off => is_off
+      :hot => has_hot_head
+      :charging => not has_hot_head and old @charge < @division.full_charge()
+    }
+  }
+
   // An overheated head stays dark, and every other is heated by what it gives.
   claim every head in 0..head_count {
     if old @heads[head].is_overheated { result.outputs[head] == 0 and @heads[head].is_overheated }
@@ -129,6 +143,13 @@ pub fn Pack.fire(edit self) -> Flash {
   claim @charge + result.total() == old @charge
   claim every head in 0..head_count {
     result.outputs[head] * @division.units() <= old @charge * @division.wiring.units(head)
+  }
+
+  // In free mode a cool head gets all of that part, but for under a millijoule in each unit.
+  claim every head in 0..head_count {
+    if @mode is :free and not old @heads[head].is_overheated and @division.units() > 0 {
+      result.outputs[head] == @division.wiring.units(head) * (old @charge / @division.units())
+    }
   }
 
   // Even in a weak frame, the heads that fire keep their ratios.
