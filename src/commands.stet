@@ -1,16 +1,39 @@
 // Carries out a request. A change is answered only once it's on disk.
 import error
 import server/rules
-import ./controller { Conditions, Controller, Handled, PackId }
+import server/saved_state
+import ./controller { Handled, Setup, Shot }
 import ./division { Division }
 import ./replies
 import ./requests
-import ./state { database }
+import ./state { State, database }
 import ./studio { Studio }
 
 // Returns the reply, or none if the datagram isn't meant for us. Answering those could start an
 // endless exchange with another server.
 pub fn respond(studio: Studio, datagram: [u8]) -> Text? {
+  // What's reported is what the store has returned as saved.
+  claim before replies.shot(shot) {
+    any saved_state.Database<State>.change<Handled<Shot>>(_, _) returned saved {
+      saved == :fresh(shot) or saved == :repeated(shot)
+    }
+  }
+
+  claim before replies.setup(setup) {
+    any saved_state.Database<State>.change<Handled<Setup>>(_, _) returned saved {
+      saved == :fresh(setup) or saved == :repeated(setup)
+    }
+  }
+
+  // A pack does just what the datagram asks.
+  claim before State.trigger(_, id, number, _) {
+    any requests.parse(_) returned request { request == :fire(id, number) }
+  }
+
+  claim before State.set(_, id, number, mode, division, _) {
+    any requests.parse(_) returned request { request == :set(id, number, mode, division.levels) }
+  }
+
   request = requests.parse(datagram) catch e {
     match e {
       :foreign => return none
@@ -25,13 +48,19 @@ pub fn respond(studio: Studio, datagram: [u8]) -> Text? {
       reply(
         heading,
         replies.setup,
-        () => change(studio, id, (controller, at) => controller.set(number, mode, division, at)),
+        () => database.change(
+          rules.no_caller(),
+          (state, _) => state.set(id, number, mode, division, studio.now()),
+        ),
       )
     }
     :fire(id, number) => reply(
       "FIRE {id} {number}",
       replies.shot,
-      () => change(studio, id, (controller, at) => controller.trigger(number, at)),
+      () => database.change(
+        rules.no_caller(),
+        (state, _) => state.trigger(id, number, studio.now()),
+      ),
     )
     :status(id) => {
       state = database.state()
@@ -56,18 +85,4 @@ fn reply<T: Copy + Owned>(
     :repeated(outcome) => "OK {heading} {describe(outcome)} repeat"
     :stale => "ERR {heading} stale"
   }
-}
-
-// Runs `act` on a pack's controller, and saves the controller if the request was a fresh one.
-fn change<T: Copy + Owned>(
-  studio: Studio,
-  id: PackId,
-  act: pure fn(edit Controller, Conditions) -> Handled<T> uses nothing,
-) -> Handled<T> {
-  database.change(rules.no_caller(), (state, _) => {
-    var controller = state.controller(id)
-    handled = act(edit controller, state.conditions(studio.now()))
-    if handled is :fresh(_) { state.put(id, controller) }
-    handled
-  })
 }

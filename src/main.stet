@@ -18,8 +18,10 @@ import ./quantities { Watts }
 import ./state { database }
 import ./studio { Studio }
 
-// A pack can be fired only by way of the check on its trigger's number.
+// A pack can be fired only by way of the check on its trigger's number, and the change that saves
+// it.
 claim never uses pack.Pack.fire except [controller.Controller.trigger]
+claim never uses controller.Controller.trigger except [state.State.trigger]
 
 const host: Host = "127.0.0.1"
 const max_datagram_size = 512

@@ -1,7 +1,9 @@
 // What's saved, and the rules that every change to it has to follow.
 import server/saved_state
 import server/store
-import ./controller { Conditions, Controller, PackId, pack_count }
+import ./controller { Conditions, Controller, Handled, Number, PackId, Setup, Shot, pack_count }
+import ./division { Division }
+import ./pack { Mode }
 import ./quantities { Milliseconds, Watts }
 
 pub type State {
@@ -93,7 +95,56 @@ pub fn State.conditions(self, now: Milliseconds) -> Conditions {
 
 pub fn State.controller(self, id: PackId) -> Controller { @packs.get(id) else Controller() }
 
-pub fn State.put(edit self, id: PackId, take controller: Controller) { @packs.put(id, controller) }
+fn State.put(edit self, id: PackId, take controller: Controller) { @packs.put(id, controller) }
+
+pub fn State.set(
+  edit self,
+  id: PackId,
+  number: Number,
+  mode: Mode,
+  division: Division,
+  now: Milliseconds,
+) -> Handled<Setup> {
+  claim (result is :fresh(_)) == (number > (old self).controller(id).last_setting())
+  claim before Controller.set(_, _, _, _, conditions) { conditions == (old self).conditions(now) }
+
+  // Settings that are confirmed are the ones that this pack has saved, and no other pack changes.
+  claim if result is :fresh(setup) | :repeated(setup) {
+    @packs.row(id) is some(saved)
+      and saved.setup == setup
+      and setup.number == number
+      and saved.pack.mode == mode
+      and saved.pack.division.levels == division.levels
+  }
+
+  claim @outlet == old @outlet and @packs.differs_only_at(old @packs, id)
+  claim if result is not :fresh(_) { identical(self, old self) }
+
+  var controller = @controller(id)
+  handled = controller.set(number, mode, division, @conditions(now))
+  if handled is :fresh(_) { @put(id, controller) }
+  handled
+}
+
+pub fn State.trigger(edit self, id: PackId, number: Number, now: Milliseconds) -> Handled<Shot> {
+  claim (result is :fresh(_)) == (number > (old self).controller(id).last_trigger)
+  claim before Controller.trigger(_, _, conditions) { conditions == (old self).conditions(now) }
+  claim Controller.trigger.calls.size == 1
+
+  // Whatever it answers, dark frames too, is what this pack has saved, and no other pack changes.
+  claim any Controller.trigger(_, _, _) returned handled { handled == result }
+  claim if result is :fresh(shot) | :repeated(shot) {
+    @packs.row(id) is some(saved) and saved.shots.has(shot) and shot.number == number
+  }
+
+  claim @outlet == old @outlet and @packs.differs_only_at(old @packs, id)
+  claim if result is not :fresh(_) { identical(self, old self) }
+
+  var controller = @controller(id)
+  handled = controller.trigger(number, @conditions(now))
+  if handled is :fresh(_) { @put(id, controller) }
+  handled
+}
 
 // The simulated time of the last change to any pack.
 pub fn State.latest_update(self) -> Milliseconds {

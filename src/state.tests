@@ -1,7 +1,3 @@
-import ./controller { Conditions, Number }
-import ./division { Division }
-import ./pack { Mode }
-
 fn at(now: Milliseconds) -> Conditions { Conditions { now, outlet: 1_000 } }
 
 fn Controller.then_fire(self, number: Number, now: Milliseconds = 0) -> Controller {
