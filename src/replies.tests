@@ -2,6 +2,43 @@ import ./division { Division }
 
 expect for_each_head([0, 1, 37_500, 100_000]) == "0,0.001,37.5,100"
 
+// Reads a list of joules as millijoules, as a client would, and without the decimals that wrote it.
+fn read_energies(list: Str) -> List<Int> {
+  list.split(',').map(joules => {
+    (whole, fraction) = joules.cut('.')
+    "{whole}{(fraction else "").pad_end(3, '0')}".to_int() else panic("{joules} isn't a number")
+  })
+}
+
+fn field(word: Str, name: Str) -> Str {
+  word.strip_prefix("{name}=") else panic("{word} should be {name}")
+}
+
+test "a trigger's reply reads back as exactly its flash" (answer: Shot) {
+  reply = shot(answer)
+  [word, outputs, wait] = reply.words().list()[..] else panic("there should be three parts")
+  expect word == verdict(answer.flash.verdict)
+  expect read_energies(field(outputs, "out")) == answer.flash.outputs.map(output => Int(output))
+  expect field(wait, "ready_ms").to_int() == answer.ready_in
+}
+
+test "a confirmation reads back as exactly its settings" (answer: Setup) {
+  reply = setup(answer)
+  [outputs, dumped, wait] = reply.words().list()[..] else panic("there should be three parts")
+  expect read_energies(field(outputs, "out")) == answer.outputs.map(output => Int(output))
+  expect read_energies(field(dumped, "dumped")) == [answer.dumped]
+  expect field(wait, "ready_ms").to_int() == answer.ready_in
+}
+
+test verdict {
+  :full            => "full"
+  :weak(:hot)      => "weak:hot"
+  :weak(:charging) => "weak:charging"
+  :held(:off)      => "held:off"
+  :held(:hot)      => "held:hot"
+  :held(:charging) => "held:charging"
+}
+
 test "the status says which head is overheated, and for how long" {
   var controller = Controller()
   division = Division.choose([100_000, 2_400_000, 0, 0]) else panic("those levels can be matched")

@@ -39,3 +39,15 @@ test "a damaged request is read or refused" (is_set: Bool, rest: List<u8>) {
     return
   }
 }
+
+test "a request is read as exactly what was written" (
+  id: PackId,
+  number: Number,
+  mode: Mode,
+  levels: Levels,
+) {
+  written = levels.map(level => "{level / 1_000}.{(level % 1_000).zero_pad(3)}").join(",")
+  expect parse("SET {id} {number} {mode.name} {written}") == :set(id, number, mode, levels)
+  expect parse("FIRE {id} {number}") == :fire(id, number)
+  expect parse("STATUS {id}") == :status(id)
+}
