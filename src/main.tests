@@ -247,6 +247,24 @@ test "whatever fails, a trigger that's sent again fires once" {
   })
 }
 
+test "whatever fails, settings that are sent again dump once, and the old ones stay stale" {
+  with_charged_pack(() => {
+    _ = send("FIRE 2 1")  // This saves the time, so that a restart can't lose pack 1's charge.
+    request = "SET 1 2 matched 400,200,100,50"
+    confirmation = "OK SET 1 2 out=400,200,100,50 dumped=750 ready_ms=0"
+    replies = simulate(() => tasks.map_index(2, i => send(request, "desk-{i}")))
+    retry = send(request, "desk-again")
+    if replies.any(reply => reply.starts_with("OK")) { expect retry == "{confirmation} repeat" }
+    expect retry.starts_with(confirmation)
+    expect (replies + [retry]).count(reply => reply == confirmation) <= 1
+
+    power_loss()
+    start([])
+    expect send("SET 1 1 matched {portrait}", "desk-later") == "ERR SET 1 1 stale"
+    expect send("FIRE 1 1", "camera-later") == "OK FIRE 1 1 full out=400,200,100,50 ready_ms=500"
+  })
+}
+
 test "a repeat isn't answered before the first trigger is on disk" {
   with_charged_pack(() => {
     set_disk_fault(:slow(3s))
@@ -304,5 +322,86 @@ test "a trigger that a shutdown interrupts fires once" {
     set_disk_fault(:ok)
     start([])
     expect send("FIRE 1 1") == "{full_frame} repeat"
+  })
+}
+
+// ## Two packs through restarts, beside what their client was told
+
+type Side = left | right
+type Action = set(Side, Bool) | fire(Side) | retake(Side) | resend(Side, u8) | crash | power_cut
+type Actions = List<Action> where it.size <= 12
+
+data Exchange { request: Text, reply: Text }
+
+// What a client knows of one pack.
+type Logbook {
+  id: Int,
+  levels: Text = "0,0,0,0",
+  last_set: Int = 0,
+  last_fire: Int = 0,
+  exchanges: List<Exchange> = [],
+}
+
+fn Logbook.ask(edit self, request: Str) -> Text {
+  reply = send(request)
+  @exchanges.push(Exchange { request, reply })
+  reply
+}
+
+fn Logbook.set(edit self, is_bright: Bool) {
+  @last_set += 1
+  @levels = if is_bright { portrait } else { "0,50,25,0" }
+  expect @ask("SET {@id} {@last_set} matched {@levels}")
+    .starts_with("OK SET {@id} {@last_set} out={@levels} ")
+}
+
+// Returns whether the frame was full. Otherwise it has to be dark.
+fn Logbook.fire(edit self) -> Bool {
+  @last_fire += 1
+  reply = @ask("FIRE {@id} {@last_fire}")
+  if reply.starts_with("OK FIRE {@id} {@last_fire} full out={@levels} ") { return true }
+  expect reply.starts_with("OK FIRE {@id} {@last_fire} held:charging out=0,0,0,0 ")
+  false
+}
+
+fn Logbook.retake(edit self) {
+  (_, ready_ms) = send("STATUS {@id}").cut_last('=')
+  wait(Duration.from_ms(ready_ms?.to_int() else panic("the status should end with ready_ms")))
+  expect @fire()
+}
+
+fn Logbook.resend(self, choice: u8) {
+  first = @exchanges[Int(choice) % @exchanges.size]
+  [command, _, number, ..] = first.request.words().list()[..] else panic("it has a number")
+  is_superseded = command == "SET" and number != "{@last_set}"
+  expect send(first.request)
+    == if is_superseded { "ERR SET {@id} {number} stale" } else { "{first.reply} repeat" }
+}
+
+fn Logbook.check_status(self) {
+  expect send("STATUS {@id}").starts_with(
+    "OK STATUS {@id} last_set={@last_set} last_fire={@last_fire} mode=matched out={@levels} "
+  )
+}
+
+test "each pack stands by all that it told its client" (actions: Actions) {
+  with_server(() => {
+    var books = [Logbook { id: 1 }, Logbook { id: 1_000 }]
+    for edit book in books { book.set(true) }
+
+    for action in actions {
+      match action {
+        :set(side, is_bright) => books[Int(side)].set(is_bright)
+        :fire(side) => _ = books[Int(side)].fire()
+        :retake(side) => books[Int(side)].retake()
+        :resend(side, choice) => books[Int(side)].resend(choice)
+        :crash | :power_cut => {
+          if action is :crash { kill() } else { power_loss() }
+          start([])
+        }
+      }
+
+      for book in books { book.check_status() }
+    }
   })
 }
