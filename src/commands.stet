@@ -25,13 +25,15 @@ pub fn respond(studio: Studio, datagram: [u8]) -> Text? {
     }
   }
 
-  // A pack does just what the datagram asks.
-  claim before State.trigger(_, id, number, _) {
+  // A pack does just what the datagram asks, at a time that came from the studio's clock.
+  claim before State.trigger(_, id, number, now) {
     any requests.parse(_) returned request { request == :fire(id, number) }
+      and any Studio.now(_) returned time { time == now }
   }
 
-  claim before State.set(_, id, number, mode, division, _) {
+  claim before State.set(_, id, number, mode, division, now) {
     any requests.parse(_) returned request { request == :set(id, number, mode, division.levels) }
+      and any Studio.now(_) returned time { time == now }
   }
 
   request = requests.parse(datagram) catch e {

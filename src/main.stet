@@ -79,6 +79,11 @@ fn serve(port: net.Port, studio: Studio) -> u8 {
 }
 
 fn main() -> u8 {
+  // The time goes on from the last change that was saved.
+  claim before Studio.resume(at) {
+    any state.State.latest_update(_) returned latest { latest == at }
+  }
+
   system.private_file_modes()  // so that this machine's other users can't read what it saves
   options = cli.read<Options>("flash-packs")
   if options.port == 0 { fail cli.invalid("flash-packs", "--port must be 1 to 65535") }
