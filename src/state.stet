@@ -106,7 +106,14 @@ pub fn State.set(
   now: Milliseconds,
 ) -> Handled<Setup> {
   claim (result is :fresh(_)) == (number > (old self).controller(id).last_setting())
-  claim before Controller.set(_, _, _, _, conditions) { conditions == (old self).conditions(now) }
+  claim before Controller.set(was, _, _, _, conditions) {
+    was == (old self).controller(id) and conditions == Conditions { now, outlet: old @outlet }
+  }
+
+  // The pack is saved as it is now, and not as it will be later.
+  claim if result is :fresh(_) {
+    @controller(id).updated_at == max((old self).controller(id).updated_at, now)
+  }
 
   // Settings that are confirmed are the ones that this pack has saved, and no other pack changes.
   claim if result is :fresh(setup) | :repeated(setup) {
@@ -128,8 +135,15 @@ pub fn State.set(
 
 pub fn State.trigger(edit self, id: PackId, number: Number, now: Milliseconds) -> Handled<Shot> {
   claim (result is :fresh(_)) == (number > (old self).controller(id).last_trigger)
-  claim before Controller.trigger(_, _, conditions) { conditions == (old self).conditions(now) }
   claim Controller.trigger.calls.size == 1
+  claim before Controller.trigger(was, _, conditions) {
+    was == (old self).controller(id) and conditions == Conditions { now, outlet: old @outlet }
+  }
+
+  // The pack is saved as it is now, and not as it will be later.
+  claim if result is :fresh(_) {
+    @controller(id).updated_at == max((old self).controller(id).updated_at, now)
+  }
 
   // Whatever it answers, dark frames too, is what this pack has saved, and no other pack changes.
   claim any Controller.trigger(_, _, _) returned handled { handled == result }
