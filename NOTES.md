@@ -20,7 +20,9 @@
 4. An overheated head must cool before it fires again.
 5. A pack never charges faster than its outlet allows.
 6. No frame is brighter than it was set to be, even just after the pack is turned down.
-7. A reply gives what each head really put out, and a weak frame is never called full.
+7. A reply gives what each head really put out, and a weak frame is never called full. A
+   repeat's reply is that of the flash that happened.
+8. A pack's SET number, trigger number and time never go back.
 
 ## Other rules
 - A new pack is matched, empty and cold, with every head off. A trigger still uses up its number.

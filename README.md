@@ -65,30 +65,52 @@ one of the latest 32 triggers, gets its first reply with ` repeat` at the end. A
 A datagram that's too long, or doesn't begin with one of these commands, gets no reply.
 
 ## What's proved
-These hold for every input to a pack's controller, given the time that it's told.
+**Of one pack,** for every input to its controller, given the time and the outlet that it's told:
 - Each capacitor feeds at most one head, as the wiring's type can't say otherwise. No head gets more
   than its own capacitors hold, and the light is exactly what left the bank.
-- A trigger changes the pack only if its number is higher than any before, nothing else fires a pack,
-  and no saved change lowers that number. The store also checks that last rule on every change.
+- A trigger changes the pack only if its number is higher than any before, and nothing else fires a
+  pack. A repeat of one of the latest 32 gets the very answer that was first given, and an older one is
+  stale. A repeat of the latest SET gets its first answer too.
 - In matched mode, all heads fire at their set levels or none does. A pack that's charged and cool
   does fire them, and a frame is called full exactly when it has those levels and isn't dark.
-- An overheated head stays dark until it has cooled, whatever settings are sent meanwhile.
-- A pack gains no more energy than its outlet allows in the time that has passed.
+- A head keeps the heat of all that it puts out, and loses 100 W and no more. Once it has 12,000 J it
+  stays dark until it's down to 6,000 J, whatever settings and triggers are sent meanwhile.
+- Over any run of requests, a pack gives no more light than it began with and its outlet could supply.
+  Charge leaves the bank only as light, or as a surplus that a SET reports.
 - No head is ever brighter than its set level, and in a weak frame the heads that fire keep their ratios.
+- The reason for a weak or held frame is the true one. The wait in the first answer to a SET or a
+  trigger is long enough, and no longer than it has to be.
 - Set levels are within 3% of those that were asked for, and levels are refused only if no division
   at any voltage step comes that close.
 - Reading a request and running a pack never panic.
 
+**Of the server:**
+- No saved change lowers a pack's trigger number, SET number or time, changes its settings under a
+  number that's been used, rewrites a trigger's answer, or cools a head or charges a bank faster than
+  the pack's time allows. The store also checks these rules on every change.
+- A SET or a trigger acts on the pack that it names, and on no other. Its answer, even for a dark
+  frame, is kept in that pack's row, and is put into words only once the store has returned it as saved.
+- A restart takes up the time from the latest change to any pack. Moving the packs to other outlets
+  first gives each just what the old one had given it by then.
+
+**Where the proofs stop.** They begin with a request that has been read, and end with the answer that's
+to be put into words. They take the store's word that it keeps its rows, and that what it calls saved
+is on disk. They take the clock's word for the time, which is counted in whole milliseconds.
+
 ## What's only tested
-- That a trigger is on disk before it's answered, and fires once through races, crashes, power
-  failures and a failing disk. That a repeat gets the first reply.
-- The clock, including restarts and changes of the date, and the `ready_ms` in replies.
+- That a trigger or a SET is on disk before it's answered, and acts once through races, crashes, power
+  failures and a failing disk.
+- That the clock runs at the real rate and ignores the date, and that a restart with another
+  `--outlet-watts` moves the packs to it.
+- The text of requests and replies, including the word `repeat`, and sending each reply to its client.
+- What STATUS says.
 - That an exact division is chosen when there is one.
-- The reason that's given for a weak or held frame, and the text of requests and replies.
-- Whole shoots against a plain model, and the built server with all 1,000 packs in use.
+- Whole shoots against a plain model, two packs through generated restarts, and the built server with
+  all 1,000 packs in use.
 
 ## The code
 In src/, each of these builds on the ones before it: `bank` (capacitors and switches), `division`
 (matching levels), `head` (heat), `pack` (charge and flashes) and `controller` (numbered requests).
 None of them waits or reads a clock. Around them are `requests` and `replies` (the text), `state`
-(what's saved), `studio` (time and outlets), `commands` and `main` (the socket).
+(what's saved, and its rules), `studio` (the time), `commands` and `main` (the socket). `runs` has only
+proofs, about whole runs of requests.
