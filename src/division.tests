@@ -15,6 +15,18 @@ test "the whole bank can be used, but no more" {
   expect outputs([1_300_000, 1_300_000, 0, 0]) is none
 }
 
+test "heads that are set alike share a shortage of capacitors alike" {
+  expect outputs([1_270_000, 1_270_000, 0, 0]) == [1_260_000, 1_260_000, 0, 0]
+  expect outputs([1_020_000, 1_020_000, 510_000, 0]) == [1_000_000, 1_000_000, 500_000, 0]
+
+  // Here the bank is far from full, but the weak head needs a low voltage.
+  expect outputs([127_000, 127_000, 1_000, 0]) == [126_000, 126_000, 1_008, 0]
+}
+
+test "levels that are just over the bank's limit get all of it" {
+  expect outputs([1_280_000, 1_280_000, 0, 0]) == [1_260_000, 1_260_000, 0, 0]
+}
+
 test "the widest ratio takes all of the tolerance, and a wider one is refused" {
   expect outputs([1_332_000, 5_000, 0, 0]) == [1_292_399, 5_149, 0, 0]
   expect outputs([1_333_000, 5_000, 0, 0]) is none
