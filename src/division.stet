@@ -7,11 +7,15 @@ import ./bank { Energy, Fill, HeadIndex, Units, Wiring, bank_units, head_count, 
 // How far a head's output may be from its level. This keeps any two heads within a tenth of a stop
 // of their ratio.
 const tolerance_percent = 3
+const max_margin = 10_000 * tolerance_percent
 
 // The energy that's wanted from each head. A head whose level is 0 is off.
 pub type Levels = [Energy; head_count]
 
 type Shares = [Units; head_count]
+
+// A distance from a level that's within the tolerance, in parts per million.
+type Margin = Int where 0 <= it <= max_margin
 
 pub type Division {
   pub readonly levels: Levels,
@@ -39,12 +43,32 @@ pub fn Division.choose(levels: Levels) -> Division? {
 
   // Levels are refused only if the bank really can't match them.
   claim if result is none {
-    every fill in 1..=max_fill { not can_match(levels, fill) }
+    every fill in 1..=max_fill { not can_match(levels, fill, 30_000) }
+  }
+
+  // No division at any voltage is closer.
+  claim if result is some(division) {
+    every fill in 1..=max_fill {
+      every margin: Margin {
+        if can_match(levels, fill, margin) {
+          every head in 0..head_count { is_within(division.output(head), levels[head], margin) }
+        }
+      }
+    }
+  }
+
+  // Heads that are set alike are lit alike, and one that's set lower is never the brighter.
+  claim if result is some(division) {
+    every a in 0..head_count {
+      every b in 0..head_count {
+        if levels[a] <= levels[b] { division.output(a) <= division.output(b) }
+      }
+    }
   }
 
   var best: Candidate? = none
   for fill in reverse 1..max_fill + 1 {
-    invariant if best is some(found) { matches(found.shares, found.fill, levels) }
+    invariant if best is some(found) { matches(found.shares, found.fill, levels, 30_000) }
 
     shares = shares_at(levels, fill) else continue
     error = worst_error(shares, fill, levels)
@@ -58,13 +82,17 @@ pub fn Division.choose(levels: Levels) -> Division? {
 
 data Candidate { shares: Shares, fill: Fill, error: Int }
 
-spec fn matches(shares: Shares, fill: Fill, levels: Levels) -> Bool {
-  shares[0] + shares[1] + shares[2] + shares[3] <= bank_units
-    and every head in 0..head_count { is_close(shares[head] * fill, levels[head]) }
+spec fn is_within(output: Int, level: Int, margin: Int) -> Bool {
+  (1_000_000 - margin) * level <= 1_000_000 * output <= (1_000_000 + margin) * level
 }
 
-spec fn can_match(levels: Levels, fill: Fill) -> Bool {
-  any shares: Shares { matches(shares, fill, levels) }
+spec fn matches(shares: Shares, fill: Fill, levels: Levels, margin: Int) -> Bool {
+  shares[0] + shares[1] + shares[2] + shares[3] <= bank_units
+    and every head in 0..head_count { is_within(shares[head] * fill, levels[head], margin) }
+}
+
+spec fn can_match(levels: Levels, fill: Fill, margin: Int) -> Bool {
+  any shares: Shares { matches(shares, fill, levels, margin) }
 }
 
 // Gives each head the least capacitance that will do at this fill, and then uses what's left of the
@@ -72,9 +100,9 @@ spec fn can_match(levels: Levels, fill: Fill) -> Bool {
 fn shares_at(levels: Levels, fill: Fill) -> Shares? {
   require fill > 0
   claim if result is some(shares) {
-    matches(shares, fill, levels)
+    matches(shares, fill, levels, 30_000)
   } else {
-    not can_match(levels, fill)
+    not can_match(levels, fill, 30_000)
   }
 
   var shares: Shares = [
@@ -86,7 +114,7 @@ fn shares_at(levels: Levels, fill: Fill) -> Shares? {
   if shares.sum() > bank_units { return none }
 
   for head in 0..head_count {
-    invariant matches(shares, fill, levels)
+    invariant matches(shares, fill, levels, 30_000)
 
     nearest = (levels[head] + fill / 2) / fill
     spare = bank_units - shares.sum()
