@@ -23,6 +23,7 @@
 7. A reply gives what each head really put out, and a weak frame is never called full. A
    repeat's reply is that of the flash that happened.
 8. A pack's SET number, trigger number and time never go back.
+9. A SET lights heads alike if it asks the same of them, and never makes a lower one the brighter.
 
 ## Other rules
 - A new pack is matched, empty and cold, with every head off. A trigger still uses up its number.
@@ -34,7 +35,9 @@
 - An overheated head that's turned off doesn't hold up the others.
 - In free mode, an overheated head's part of the charge stays in the bank, and counts toward the next
   frame.
-- Of equally close divisions, a pack takes the one with the highest voltage.
+- A pack takes the division whose worst head is nearest its level, and of equally close ones, that
+  with the highest voltage. It keeps that division until its next SET, even if a newer build would
+  choose another.
 - Charging, and moving charge to a new division, lose no energy. Heat doesn't dim a head.
 - An unmatchable SET doesn't use up its number.
 - While the disk is full, no pack fires or takes new settings. STATUS and repeats are still answered.

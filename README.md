@@ -81,7 +81,10 @@ A datagram that's too long, or doesn't begin with one of these commands, gets no
 - The reason for a weak or held frame is the true one. The wait in the first answer to a SET or a
   trigger is long enough, and no longer than it has to be.
 - Set levels are within 3% of those that were asked for, and levels are refused only if no division
-  at any voltage step comes that close.
+  at any voltage step comes that close. No other division has its worst head nearer its level, to one
+  part in a million, so an exact one is chosen when there is one.
+- Heads that are asked for the same level get the same set level, and one that's asked for less never
+  gets more.
 - Reading a request and running a pack never panic.
 
 **Of the server:**
@@ -104,7 +107,7 @@ is on disk. They take the clock's word for the time, which is counted in whole m
   `--outlet-watts` moves the packs to it.
 - The text of requests and replies, including the word `repeat`, and sending each reply to its client.
 - What STATUS says.
-- That an exact division is chosen when there is one.
+- That of equally close divisions, the one with the highest voltage is chosen.
 - Whole shoots against a plain model, two packs through generated restarts, and the built server with
   all 1,000 packs in use.
 

@@ -37,7 +37,8 @@ pub fn Division.all_off() -> Division {
   Division { levels: [0; head_count], fill: 0, wiring: Wiring([0; head_count]) }
 }
 
-// Returns the closest division that it finds. Of equally close ones, it takes the highest voltage.
+// Returns the division whose worst head is nearest its level. Of equally close ones, it takes the
+// highest voltage.
 pub fn Division.choose(levels: Levels) -> Division? {
   claim if result is some(division) { division.levels == levels }
 
@@ -68,19 +69,27 @@ pub fn Division.choose(levels: Levels) -> Division? {
 
   var best: Candidate? = none
   for fill in reverse 1..max_fill + 1 {
-    invariant if best is some(found) { matches(found.shares, found.fill, levels, 30_000) }
+    invariant if best is some(found) {
+      matches(found.shares, found.fill, levels, found.error) and keeps_order(found.shares, levels)
+    }
 
-    shares = shares_at(levels, fill) else continue
-    error = worst_error(shares, fill, levels)
-    if best is some(found) and found.error <= error { continue }
-    best = Candidate { shares, fill, error }
+    invariant every tried in fill..=max_fill {
+      every margin: Margin {
+        if can_match(levels, tried, margin) { best is some(found) and found.error <= margin }
+      }
+    }
+
+    candidate = closest_at(levels, fill) else continue
+    if best is some(found) and found.error <= candidate.error { continue }
+    best = candidate
+    if candidate.error == 0 { break }
   }
 
   chosen = try best
   Division { levels, fill: chosen.fill, wiring: Wiring(chosen.shares) }
 }
 
-data Candidate { shares: Shares, fill: Fill, error: Int }
+data Candidate { shares: Shares, fill: Fill, error: Margin }
 
 spec fn is_within(output: Int, level: Int, margin: Int) -> Bool {
   (1_000_000 - margin) * level <= 1_000_000 * output <= (1_000_000 + margin) * level
@@ -95,56 +104,119 @@ spec fn can_match(levels: Levels, fill: Fill, margin: Int) -> Bool {
   any shares: Shares { matches(shares, fill, levels, margin) }
 }
 
-// Gives each head the least capacitance that will do at this fill, and then uses what's left of the
-// bank to bring the heads nearer their levels.
-fn shares_at(levels: Levels, fill: Fill) -> Shares? {
+spec fn keeps_order(shares: Shares, levels: Levels) -> Bool {
+  every a in 0..head_count {
+    every b in 0..head_count {
+      if levels[a] <= levels[b] { shares[a] <= shares[b] }
+    }
+  }
+}
+
+// Gives each head the capacitance that's nearest its level. If the bank hasn't enough for that, all
+// the heads are allowed the same shortfall, which is the least that makes them fit.
+fn closest_at(levels: Levels, fill: Fill) -> Candidate? {
+  require fill > 0
+  claim if result is some(found) {
+    found.fill == fill
+      and matches(found.shares, fill, levels, found.error)
+      and keeps_order(found.shares, levels)
+  }
+
+  claim every margin: Margin {
+    if can_match(levels, fill, margin) { result is some(found) and found.error <= margin }
+  }
+
+  // Most fills need no search.
+  shares =
+    shares_at(levels, fill, 0) else try shares_at(levels, fill, try least_shortfall(levels, fill))
+  Candidate { shares, fill, error: try Margin.of(worst_error(shares, fill, levels)) }
+}
+
+fn least_shortfall(levels: Levels, fill: Fill) -> Margin? {
+  require fill > 0
+  claim if result is some(least) { shares_at(levels, fill, least) is not none }
+  claim every margin: Margin {
+    if can_match(levels, fill, margin) { result is some(least) and least <= margin }
+  }
+
+  if shares_at(levels, fill, max_margin) is none { return none }
+  max_margin.partition_point(shortfall => shares_at(levels, fill, shortfall) is none)
+}
+
+// Returns none if the bank hasn't enough, even at this shortfall.
+fn shares_at(levels: Levels, fill: Fill, shortfall: Margin) -> Shares? {
   require fill > 0
   claim if result is some(shares) {
-    matches(shares, fill, levels, 30_000)
-  } else {
-    not can_match(levels, fill, 30_000)
+    shares[0] + shares[1] + shares[2] + shares[3] <= bank_units
+      and keeps_order(shares, levels)
+      and every head in 0..head_count { levels[head] > 0 or shares[head] == 0 }
   }
 
-  var shares: Shares = [
-    try fewest_units(levels[0], fill),
-    try fewest_units(levels[1], fill),
-    try fewest_units(levels[2], fill),
-    try fewest_units(levels[3], fill),
+  claim every margin in 0..=shortfall {
+    if can_match(levels, fill, margin) { result is not none }
+  }
+
+  claim every margin in shortfall..=max_margin {
+    if can_match(levels, fill, margin) and result is some(shares) {
+      matches(shares, fill, levels, margin)
+    }
+  }
+
+  prove every a in 0..head_count {
+    every b in 0..head_count {
+      if levels[a] <= levels[b] {
+        units_for(levels[a], fill, shortfall) <= units_for(levels[b], fill, shortfall)
+      }
+    }
+  } by {
+    more_needs_more(levels[a], levels[b], fill, shortfall)
+  }
+
+  shares: Shares = [
+    try Units.of(units_for(levels[0], fill, shortfall)),
+    try Units.of(units_for(levels[1], fill, shortfall)),
+    try Units.of(units_for(levels[2], fill, shortfall)),
+    try Units.of(units_for(levels[3], fill, shortfall)),
   ]
-  if shares.sum() > bank_units { return none }
-
-  for head in 0..head_count {
-    invariant matches(shares, fill, levels, 30_000)
-
-    nearest = (levels[head] + fill / 2) / fill
-    spare = bank_units - shares.sum()
-    units = min(nearest, shares[head] + spare)
-    proof nearer_is_close(levels[head], fill, shares[head], nearest, units)
-    shares[head] = units
-  }
-
-  shares
+  if shares.sum() > bank_units { none } else { shares }
 }
 
-proof fn nearer_is_close(level: Energy, fill: Fill, from: Units, nearest: Int, units: Int) {
-  require fill > 0, is_close(from * fill, level), nearest == (level + fill / 2) / fill
-  require units == nearest or from <= units <= nearest
-  claim 97 * level <= 100 * (units * fill) <= 103 * level
-}
-
-fn fewest_units(level: Energy, fill: Fill) -> Units? {
+proof fn more_needs_more(low: Energy, high: Energy, fill: Fill, shortfall: Margin) {
   require fill > 0
-  claim if result is some(units) { is_close(units * fill, level) }
+  claim if low <= high {
+    units_for(low, fill, shortfall) <= units_for(high, fill, shortfall)
+  }
+}
+
+// The capacitance that's nearest a level, or as much less as the shortfall allows.
+fn units_for(level: Energy, fill: Fill, shortfall: Margin) -> Int {
+  require fill > 0
+  claim 0 <= result <= level
   claim every units: Units {
-    if is_close(units * fill, level) { result is some(fewest) and fewest <= units }
+    every margin in 0..=shortfall {
+      if is_within(units * fill, level, margin) { result <= units }
+    }
   }
 
-  units = try Units.of(((100 - tolerance_percent) * level).ceil_div(100 * fill))
-  if is_close(units * fill, level) { units } else { none }
+  claim every units: Units {
+    every margin in shortfall..=max_margin {
+      if is_within(units * fill, level, margin) { is_within(result * fill, level, margin) }
+    }
+  }
+
+  nearest = (level + fill / 2) / fill
+  min(nearest, ((1_000_000 - shortfall) * level).ceil_div(1_000_000 * fill))
 }
 
 // How far the worst head is from its level, in parts per million. It's 0 only for an exact match.
 fn worst_error(shares: Shares, fill: Fill, levels: Levels) -> Int {
+  claim result >= 0
+  claim every margin: Margin {
+    (result <= margin) == every head in 0..head_count {
+      levels[head] == 0 or is_within(shares[head] * fill, levels[head], margin)
+    }
+  }
+
   var worst = 0
   for head, level in levels {
     if level == 0 { continue }
