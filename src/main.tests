@@ -10,9 +10,9 @@ with scenarios
 fn with_server(scenario: fn()) { scenarios.run(main, settings: ["--port", "8090"], scenario) }
 
 // Sends a datagram from the named client. Returns the reply, which is empty if there wasn't one.
-fn send(request: Str, client: Str = "camera") -> Text {
+fn send(request: Str, client: Str = "camera", patience: Duration = 5s) -> Text {
   udp_connect_to(client, 8090)
-  write_bytes(client, request, 5s).bytes().utf8_lossy().trim_end()
+  write_bytes(client, request, patience).bytes().utf8_lossy().trim_end()
 }
 
 // At the default 1,500 W, this takes a second to charge.
@@ -322,6 +322,35 @@ test "a trigger that a shutdown interrupts fires once" {
     set_disk_fault(:ok)
     start([])
     expect send("FIRE 1 1") == "{full_frame} repeat"
+  })
+}
+
+test "a trigger is answered even if its save outlasts the request's time limit" {
+  with_charged_pack(() => {
+    set_disk_fault(:slow(12s))
+    expect send("FIRE 1 1", patience: 1m) == full_frame
+  })
+}
+
+// Sends a request that takes this long to sync, and meanwhile may tell the server to stop.
+fn send_to_slow_disk(request: Str, delay: Duration, is_stopped: Bool) -> Text {
+  set_disk_fault(:slow(delay))
+  (reply, _) = tasks.all(
+    () => send(request, patience: 5m),
+    () => {
+      wait(100ms)
+      if is_stopped { send_sigterm() }
+    },
+  )
+  set_disk_fault(:ok)
+  reply
+}
+
+test "a shutdown that gives up on a hung disk tells the client to retry" {
+  with_charged_pack(() => {
+    since = checkpoint()
+    expect send_to_slow_disk("FIRE 1 1", 1m, is_stopped: true) == "ERR FIRE 1 1 retry"
+    expect since.exit_codes() == [0] and checkpoint().at - since.at < 16_000
   })
 }
 
