@@ -354,6 +354,32 @@ test "a shutdown that gives up on a hung disk tells the client to retry" {
   })
 }
 
+type SyncSeconds = Int where 1 <= it <= 40
+
+test "however slow the disk, a change that has begun is answered truly" (
+  seconds: SyncSeconds,
+  is_set: Bool,
+  is_stopped: Bool,
+) {
+  (heading, request, success) = if is_set {
+    ("SET 1 2", "SET 1 2 matched 0,0,0,0", "OK SET 1 2 out=0,0,0,0 dumped=1500 ready_ms=0")
+  } else {
+    ("FIRE 1 1", "FIRE 1 1", full_frame)
+  }
+
+  with_charged_pack(() => {
+    reply = send_to_slow_disk(request, Duration.from_seconds(seconds), is_stopped)
+
+    // Only a shutdown gives up, and not in its first 10 seconds.
+    if is_stopped and seconds >= 10 and reply == "ERR {heading} retry" { return }
+    expect reply == success
+
+    if not is_stopped { power_loss() }
+    start([])
+    expect send(request) == "{success} repeat"
+  })
+}
+
 // ## Two packs through restarts, beside what their client was told
 
 type Side = left | right
