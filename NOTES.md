@@ -41,4 +41,6 @@
 - Charging, and moving charge to a new division, lose no energy. Heat doesn't dim a head.
 - An unmatchable SET doesn't use up its number.
 - While the disk is full, no pack fires or takes new settings. STATUS and repeats are still answered.
-- A shutdown finishes the requests that have begun, for up to 10 seconds each.
+- On a slow disk, a change is answered once it's saved, however late that is.
+- A shutdown answers the requests that have begun. If the disk hangs, it gives up on them after about
+  15 seconds, and answers `retry`.

@@ -102,7 +102,7 @@ is on disk. They take the clock's word for the time, which is counted in whole m
 
 ## What's only tested
 - That a trigger or a SET is on disk before it's answered, and acts once through races, crashes, power
-  failures and a failing disk.
+  failures and a failing disk. That it's answered however slow the disk is, even in a shutdown.
 - That the clock runs at the real rate and ignores the date, and that a restart with another
   `--outlet-watts` moves the packs to it.
 - The text of requests and replies, including the word `repeat`, and sending each reply to its client.

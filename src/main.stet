@@ -26,6 +26,7 @@ claim never uses controller.Controller.trigger except [state.State.trigger]
 const host: Host = "127.0.0.1"
 const max_datagram_size = 512
 const request_timeout = 10s
+const reply_timeout = 1s
 
 // Further requests wait in the socket's buffer, and are dropped once that's full.
 const max_requests_at_once = 1_000
@@ -47,11 +48,14 @@ fn next_datagram(socket: net.Socket) -> tasks.Next<Datagram> {
   }
 }
 
+// A shutdown takes no new requests, but answers those that have begun. The reply has a time limit
+// of its own, since a slow disk can use up all of the request's.
 fn answer(socket: net.Socket, studio: Studio, datagram: Datagram) {
-  reply = commands.respond(studio, datagram.bytes) else return
+  reply =
+    tasks.uncanceled(request_timeout, () => commands.respond(studio, datagram.bytes)) else return
 
   // If the reply is lost, here or on its way, the client sends its request again.
-  _ = Udp.reply(socket, datagram.sender, "{reply}\n")
+  _ = tasks.uncanceled(reply_timeout, () => Udp.reply(socket, datagram.sender, "{reply}\n"))
 }
 
 // Returns true if it was canceled, and false if the socket failed.
@@ -60,8 +64,7 @@ fn answer_all(socket: net.Socket, studio: Studio) -> Bool {
     max_tasks: max_requests_at_once,
     limits: tasks.request_limits,
     () => next_datagram(socket),
-    // A shutdown takes no new requests, but answers those that have begun.
-    datagram => tasks.uncanceled(request_timeout, () => answer(socket, studio, datagram)),
+    datagram => answer(socket, studio, datagram),
   )
   tasks.is_canceled()
 }
