@@ -165,6 +165,29 @@ test "the status shows a pack as it is now" {
   })
 }
 
+type Pause = Int where 100 <= it <= 2_000
+
+test "the status has the charge that this outlet gives, and the wait for the rest" (
+  outlet: Watts,
+  pause: Pause,
+) {
+  with_server(() => {
+    start_with_outlet(outlet)
+    (_, status) = tasks.all(
+      () => send("SET 1 1 matched {portrait}", "desk"),
+      () => {
+        wait(Duration.from_ms(pause))
+        send("STATUS 1")
+      },
+    )
+
+    charge = min(outlet * pause, 1_500_000)
+    joules = quantities.Joules.units(charge).text().without_trailing_zeros()
+    ready_ms = (1_500_000 - charge).ceil_div(outlet)
+    expect status.ends_with(" charge={joules} heat=0,0,0,0 cool_ms=0,0,0,0 ready_ms={ready_ms}")
+  })
+}
+
 test "only our own commands get a reply" {
   with_server(() => {
     expect send("FIRE now") == "ERR malformed"
