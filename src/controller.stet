@@ -140,7 +140,8 @@ pub fn Controller.set(
   }
 
   claim if result is :fresh(setup) {
-    every head in 0..head_count { setup.outputs[head] == @pack.division.output(head) }
+    @pack.division == division
+      and every head in 0..head_count { setup.outputs[head] == @pack.division.output(head) }
   }
 
   if @setup is some(latest) and number <= latest.number {

@@ -106,6 +106,7 @@ pub fn State.set(
   now: Milliseconds,
 ) -> Handled<Setup> {
   claim (result is :fresh(_)) == (number > (old self).controller(id).last_setting())
+  claim Controller.set.calls.size == 1
   claim before Controller.set(was, _, _, _, conditions) {
     was == (old self).controller(id) and conditions == Conditions { now, outlet: old @outlet }
   }
@@ -114,6 +115,12 @@ pub fn State.set(
   claim if result is :fresh(_) {
     @controller(id).updated_at == max((old self).controller(id).updated_at, now)
   }
+
+  // The answer is the pack's own, so a repeat gets its first one.
+  claim any Controller.set(_, _, _, _, _) returned handled { handled == result }
+
+  // The division that was chosen is the one that's put in force.
+  claim if result is :fresh(_) { @controller(id).pack.division == division }
 
   // Settings that are confirmed are the ones that this pack has saved, and no other pack changes.
   claim if result is :fresh(setup) | :repeated(setup) {
