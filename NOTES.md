@@ -1,6 +1,19 @@
 # Notes
 
 ## Open questions
+- **When a bank can't give both, which matters more: the ratios or the power?** A pack gets each head as
+  near its level as it can. So 780,780,780,195 gives 765,765,765,199, with the last head 3.9% out of
+  ratio. The alternative is to put the ratios first, and give 760,760,760,190, which is exactly in
+  ratio but 2.6% dark. It matters only for settings that need nearly all the capacitors.
+- **Should a restart keep the time since the last change?** It doesn't, even after a clean shutdown. A
+  head that overheated on the last frame before lunch is hot again if the server is restarted after
+  lunch, and needs up to 86 seconds, though STATUS had called it ready. The alternative is to save
+  the time at shutdown, which adds a write that can fail, and doesn't help after a crash.
+- **Should there be a way to reset a pack's numbers?** There's none, and anything on this machine can
+  send them. One stray `FIRE 1 9223372036854775807` stops pack 1 from ever firing again, unless all the
+  saved data is deleted. The alternatives are a limit on how far a number may skip, which would
+  refuse some clients that use the time as a number, or a reset, after which a late copy could fire
+  twice.
 - **How close is "at their set levels"?** A bank of fixed capacitors at one voltage can't make every
   ratio exactly. A pack accepts levels only if it can give each head within 3% of what was asked,
   which keeps any two heads within a tenth of a stop of their ratio. Its reply says what each head
@@ -10,6 +23,7 @@
 - **Can a trigger that fired nothing be sent again, to fire later?** No. A delayed copy would then
   flash in the wrong frame. It gets its first answer again, and a retake takes a new number.
 - **Do packs share an outlet?** Each is taken to have an outlet of its own, all with the same limit.
+  Two packs that really were on one outlet would draw up to twice its limit.
 - **How large is a pack, and how fast does a head heat?** The spec gives no figures, so those in
   README.md are our own.
 
