@@ -17,7 +17,8 @@
 - **How close is "at their set levels"?** A bank of fixed capacitors at one voltage can't make every
   ratio exactly. A pack accepts levels only if it can give each head within 3% of what was asked,
   which keeps any two heads within a tenth of a stop of their ratio. Its reply says what each head
-  will give, and a full flash gives exactly that.
+  will give, and a full flash gives exactly that. A few ordinary settings, such as 600,600,40,43, are
+  refused. Smaller capacitors or a wider tolerance would let them in.
 - **What happens outside matched mode?** The spec doesn't name another mode, but it speaks of weak
   frames. So there's a free mode, in which the cool heads fire with whatever charge there is.
 - **Can a trigger that fired nothing be sent again, to fire later?** No. A delayed copy would then

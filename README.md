@@ -57,7 +57,7 @@ one of the latest 32 triggers, gets its first reply with ` repeat` at the end. A
 
 | Error | Meaning |
 |-|-|
-| `ERR SET PACK N unmatchable` | No division comes within 3%. The levels are too much for the bank, or too far apart (about 260 to 1 is the widest). Nothing changed. |
+| `ERR SET PACK N unmatchable` | No division comes within 3%. The levels are too much for the bank, or too far apart. About 260 to 1 is the widest for two heads, but with four a few are refused at 15 to 1, such as `600,600,40,43`. Nothing changed. |
 | `ERR … PACK N stale` | The number isn't new, and this isn't a repeat that's remembered. Nothing changed. |
 | `ERR … PACK N retry` | Saving failed, so it may or may not have happened. Send it again with the same N. |
 | `ERR malformed` | The command's arguments are wrong. Nothing changed. |

@@ -44,7 +44,50 @@ test "an exact division is found whenever there is one" (shares: [Share; 4], fil
 
 type StudioLevel = Int where 37_500 <= it <= 600_000
 
-test "any four levels within four stops of 600 J are matched" (wanted: [StudioLevel; 4]) {
-  found = outputs([wanted[0], wanted[1], wanted[2], wanted[3]]) else panic("they were refused")
+// Whether any division comes within 3%, by trying every capacitance at every voltage.
+fn has_division(levels: Levels) -> Bool {
+  any fill in 1..=10_000 {
+    levels.sum(level => least_units(level, fill) else 253) <= 252
+  }
+}
+
+fn least_units(level: Int, fill: Int) -> Int? {
+  for units in 0..=252 {
+    if 97 * level <= 100 * units * fill <= 103 * level { return units }
+  }
+
+  none
+}
+
+test "any four levels within four stops of 600 J are matched, if the bank can" (
+  wanted: [StudioLevel; 4],
+) {
+  levels: Levels = [wanted[0], wanted[1], wanted[2], wanted[3]]
+  found = outputs(levels) else {
+    expect not has_division(levels)
+    return
+  }
+
   for head, level in wanted { expect 0.97 <= F64(found[head]) / F64(level) <= 1.03 }
+}
+
+test "two weak heads that are nearly alike can need more capacitors than the strong ones leave" {
+  levels: Levels = each([516_774, 37_500, 582_545, 39_820], [600_000, 600_000, 40_000, 43_000])
+  expect outputs(levels) is none and not has_division(levels)
+}
+
+test "any four levels in thirds of a stop, within four stops of 600 J, are matched" {
+  thirds = List
+    .filled_by(13, step => 600_000.0 / F64(2).pow(F64(step) / 3.0))
+    .map(level => Energy(level.round().to_int() else panic("it's a small number")))
+  for a in 0..13 {
+    for b in 0..=a {
+      for c in 0..=b {
+        for d in 0..=c {
+          levels: Levels = [thirds[a], thirds[b], thirds[c], thirds[d]]
+          expect outputs(levels) is not none
+        }
+      }
+    }
+  }
 }
