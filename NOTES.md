@@ -1,32 +1,7 @@
 # Notes
 
 ## Open questions
-- **When a bank can't give both, which matters more: the ratios or the power?** A pack gets each head as
-  near its level as it can. So 780,780,780,195 gives 765,765,765,199, with the last head 3.9% out of
-  ratio. The alternative is to put the ratios first, and give 760,760,760,190, which is exactly in
-  ratio but 2.6% dark. It matters only for settings that need nearly all the capacitors.
-- **Should a restart keep the time since the last change?** It doesn't, even after a clean shutdown. A
-  head that overheated on the last frame before lunch is hot again if the server is restarted after
-  lunch, and needs up to 86 seconds, though STATUS had called it ready. The alternative is to save
-  the time at shutdown, which adds a write that can fail, and doesn't help after a crash.
-- **Should there be a way to reset a pack's numbers?** There's none, and anything on this machine can
-  send them. One stray `FIRE 1 9223372036854775807` stops pack 1 from ever firing again, unless all the
-  saved data is deleted. The alternatives are a limit on how far a number may skip, which would
-  refuse some clients that use the time as a number, or a reset, after which a late copy could fire
-  twice.
-- **How close is "at their set levels"?** A bank of fixed capacitors at one voltage can't make every
-  ratio exactly. A pack accepts levels only if it can give each head within 3% of what was asked,
-  which keeps any two heads within a tenth of a stop of their ratio. Its reply says what each head
-  will give, and a full flash gives exactly that. A few ordinary settings, such as 600,600,40,43, are
-  refused. Smaller capacitors or a wider tolerance would let them in.
-- **What happens outside matched mode?** The spec doesn't name another mode, but it speaks of weak
-  frames. So there's a free mode, in which the cool heads fire with whatever charge there is.
-- **Can a trigger that fired nothing be sent again, to fire later?** No. A delayed copy would then
-  flash in the wrong frame. It gets its first answer again, and a retake takes a new number.
-- **Do packs share an outlet?** Each is taken to have an outlet of its own, all with the same limit.
-  Two packs that really were on one outlet would draw up to twice its limit.
-- **How large is a pack, and how fast does a head heat?** The spec gives no figures, so those in
-  README.md are our own.
+None.
 
 ## Rules that must always hold
 1. Each capacitor feeds at most one head per flash, so no charge is spent twice.
@@ -37,13 +12,27 @@
 6. No frame is brighter than it was set to be, even just after the pack is turned down.
 7. A reply gives what each head really put out, and a weak frame is never called full. A
    repeat's reply is that of the flash that happened.
-8. A pack's SET number, trigger number and time never go back.
+8. A pack's SET number, trigger number and time never go back, and nor do a rig's RIG number, SHOOT
+   number and time.
 9. A SET lights heads alike if it asks the same of them, and never makes a lower one the brighter.
+10. On a SHOOT, every head in the rig fires at its set level or none does, even through a crash, and a
+    repeat never fires again.
+11. Packs that share an outlet never together charge faster than its limit.
+12. No pack is in two rigs.
 
 ## Other rules
+- "At their set levels" means within 3% of what was asked. A SET's reply confirms what each head will
+  give, and a full flash gives exactly that. Levels that the bank can't make that closely are refused.
+- Each head's nearness to its level comes before exact ratios. So 780,780,780,195 gives
+  765,765,765,199, and not 760,760,760,190.
+- Beside matched mode there's a free mode, in which the cool heads fire with whatever charge there is.
+- A trigger or a SHOOT that's held uses up its number, so a late copy can't flash in the wrong frame.
+- The bank and heat figures in README.md are our own, and the owner has accepted them.
+- Numbers can't be reset. A pack or a rig that has been sent the highest one takes no more of that kind.
 - A new pack is matched, empty and cold, with every head off. A trigger still uses up its number.
-- After a restart, the packs go on from the last change that was saved to any of them. The time since
-  then is lost, so a pack may need to charge or cool again, but is never ready early.
+- After a restart, even a clean one, the packs go on from the last change that was saved to any pack or
+  rig, even an empty rig. The time since then is lost, so a pack may need to charge or cool again, but
+  is never ready early.
 - A new `--outlet-watts` counts from the restart, and time before it counts at the old limit. The
   server saves the new limit first, and doesn't start if it can't. Data that doesn't say what its limit
   was is taken to have had 1 W.
@@ -54,8 +43,14 @@
   with the highest voltage. It keeps that division until its next SET, even if a newer build would
   choose another.
 - Charging, and moving charge to a new division, lose no energy. Heat doesn't dim a head.
-- An unmatchable SET doesn't use up its number.
-- While the disk is full, no pack fires or takes new settings. STATUS and repeats are still answered.
+- An unmatchable SET doesn't use up its number, and nor does a RIG that's answered `taken`.
+- A RIG is a repeat only if it has the same outlet, and the same packs in the same order.
+- Each shared rig has one outlet to itself, with the same limit as any other. It goes to the first pack
+  in the list that's short of charge, even if that pack is too hot to fire.
+- Any change counts from its own moment. The time before it counts as things stood then.
+- A SHOOT treats every pack as matched, and leaves the packs' own trigger numbers alone.
+- While the disk is full, no pack fires or takes new settings, and no rig changes. STATUS, RIGSTATUS
+  and repeats are still answered.
 - On a slow disk, a change is answered once it's saved, however late that is.
 - A shutdown answers the requests that have begun. If the disk hangs, it gives up on them after about
   15 seconds, and answers `retry`.
