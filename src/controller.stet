@@ -74,7 +74,10 @@ pub fn Controller.last_setting(self) -> Int { @setup?.number else 0 }
 // The pack as it is by now.
 pub fn Controller.pack_at(self, conditions: Conditions) -> Pack {
   spec time = max(conditions.now - @updated_at, 0)
-  claim result.charge == min(@pack.charge + conditions.outlet * time, @pack.division.full_charge())
+  spec supply = conditions.outlet * time
+  claim result.charge
+    == min(@pack.charge + max(supply - @pack.backlog, 0), @pack.division.full_charge())
+  claim result.backlog == max(@pack.backlog - supply, 0)
   claim result.mode == @pack.mode and result.division == @pack.division
   claim every head in 0..head_count { result.heads[head].follows(@pack.heads[head], time, 0) }
 

@@ -2,7 +2,7 @@
 must not panic
 
 import server/store
-import ./bank { Energy, Fill, HeadIndex, head_count }
+import ./bank { Energy, Fill, HeadIndex, head_count, max_charge }
 import ./division { Division }
 import ./head { Head, cooling_watts }
 import ./quantities { Milliseconds, Watts }
@@ -23,6 +23,12 @@ pub data Flash { verdict: Verdict, outputs: [Energy; head_count] }
 
 pub spec fn Flash.total(self) -> Int { @outputs[0] + @outputs[1] + @outputs[2] + @outputs[3] }
 
+// The most packs that a rig can have, and so the most that can share an outlet.
+pub const max_rig_size = 8
+
+// The charge that some packs on one outlet are short of, in all.
+pub type Backlog = Int where 0 <= it <= max_rig_size * max_charge
+
 pub type Pack {
   pub readonly mode: Mode,
   pub readonly division: Division,
@@ -30,6 +36,9 @@ pub type Pack {
   // The connected capacitors share this in proportion to their sizes.
   pub readonly charge: Energy,
   pub readonly heads: [Head; head_count],
+
+  // What its outlet has to give other packs before it's this one's turn.
+  pub readonly backlog: Backlog = 0,
 }
   // There's never a surplus, which would make a frame too bright.
   claim @charge <= @division.full_charge()
@@ -43,7 +52,7 @@ pub fn Pack.new() -> Pack {
 // Switches to a new division, keeping as much of the charge as it needs. Returns what was dumped.
 pub fn Pack.set(edit self, mode: Mode, division: Division) -> Energy {
   claim @mode == mode and @division == division and @heads == old @heads
-  claim @charge + result == old @charge
+  claim @charge + result == old @charge and @backlog == old @backlog
   claim result == 0 or @charge == division.full_charge()
 
   kept = min(@charge, division.full_charge())
@@ -54,10 +63,16 @@ pub fn Pack.set(edit self, mode: Mode, division: Division) -> Energy {
   dumped
 }
 
+pub fn Pack.wait_behind(edit self, backlog: Backlog) { @backlog = backlog }
+
+// The charge that it still needs for a full flash.
+pub fn Pack.shortfall(self) -> Energy { @division.full_charge() - @charge }
+
 // Lets time pass.
 pub fn Pack.rest(edit self, time: Milliseconds, outlet: Watts) {
   claim old @charge <= @charge <= old @charge + outlet * time
-  claim @charge == old @charge + outlet * time or @charge == @division.full_charge()
+  claim @charge == min(old @charge + max(outlet * time - old @backlog, 0), @division.full_charge())
+  claim @backlog == max(old @backlog - outlet * time, 0)
   claim @mode == old @mode and @division == old @division
   claim every head in 0..head_count {
     @heads[head].is_overheated == (time < old @heads[head].ready_in())
@@ -69,7 +84,10 @@ pub fn Pack.rest(edit self, time: Milliseconds, outlet: Watts) {
   // The wait that a client is told is long enough, and no longer than it has to be.
   claim @is_ready() == (time >= old @ready_in(outlet))
 
-  @charge = min(@charge + outlet * time, @division.full_charge())
+  supply = outlet * time
+  to_others = min(supply, @backlog)
+  @backlog -= to_others
+  @charge += min(supply - to_others, @shortfall())
   for edit head in @heads { head.cool(time) }
 }
 
@@ -92,7 +110,12 @@ fn Pack.obstacle(self) -> Obstacle? {
 
 // How long it has to rest before it can give its set levels.
 pub fn Pack.ready_in(self, outlet: Watts) -> Milliseconds {
-  var wait: Milliseconds = (@division.full_charge() - @charge).ceil_div(outlet)
+  var wait: Milliseconds = if @shortfall() == 0 {
+    0
+  } else {
+    (@backlog + @shortfall()).ceil_div(outlet)
+  }
+
   for head in 0..head_count {
     if @is_on(head) { wait = max(wait, @heads[head].ready_in()) }
   }
@@ -107,7 +130,7 @@ pub fn Pack.fire(edit self) -> Flash {
 
   spec is_dark = every head in 0..head_count { result.outputs[head] == 0 }
 
-  claim @mode == old @mode and @division == old @division
+  claim @mode == old @mode and @division == old @division and @backlog == old @backlog
   claim if @mode is :matched { is_as_set or is_dark }
   claim if old @is_ready() { is_as_set }
   claim (result.verdict is :full) == (is_as_set and not is_dark)

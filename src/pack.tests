@@ -48,6 +48,25 @@ test "turning up keeps the charge, so only the difference has to be drawn" {
   expect pack.ready_in(1_000) == 300
 }
 
+test "a pack waits its turn, and gets what's left of the millisecond in which that comes" {
+  var pack = set_up(:matched)
+  pack.wait_behind(100_400)
+  expect pack.ready_in(1_000) == 801
+  pack.rest(100, 1_000)
+  expect pack.charge == 0 and pack.ready_in(1_000) == 701
+  pack.rest(1, 1_000)
+  expect pack.charge == 600 and pack.ready_in(1_000) == 700
+}
+
+test "a full pack doesn't wait for others, until it has fired" {
+  var pack = set_up(:matched)
+  pack.rest(700, 1_000)
+  pack.wait_behind(500_000)
+  expect pack.ready_in(1_000) == 0
+  expect pack.fire().verdict == :full
+  expect pack.ready_in(1_000) == 1_200
+}
+
 // A charged pack whose first head has just overheated. It's set to 2,000 J, and the second to 100.
 fn overheated(mode: Mode) -> Pack {
   var pack = Pack()
