@@ -5,15 +5,17 @@ must not panic
 import server/store
 import ./bank { Energy, head_count }
 import ./division { Division }
-import ./pack { Flash, Mode, Pack }
+import ./pack { Backlog, Flash, Mode, Pack }
 import ./quantities { Milliseconds, Watts }
 
 // A repeat of one of this many latest triggers gets its first answer again.
 const remembered_shots = 32
 
 pub const pack_count = 1_000
+pub const rig_count = 1_000
 
 pub type PackId = Int where 1 <= it <= pack_count
+pub type RigId = Int where 1 <= it <= rig_count
 pub type Number = Int where it >= 1
 
 // How a numbered request was handled. Only a `fresh` one changes the pack.
@@ -40,6 +42,8 @@ pub type Controller {
   pub readonly setup: Setup? = none,  // the latest
   pub readonly last_trigger: Int = 0,
   pub readonly shots: List<Shot> = [],  // The oldest is first.
+
+  pub readonly rig: RigId? = none,
 }
   // Only triggers that have happened are remembered, and each has one answer.
   claim @shots.size <= remembered_shots
@@ -93,6 +97,7 @@ pub spec fn Controller.is_caught_up(self, was: Controller, conditions: Condition
     and @setup == was.setup
     and @last_trigger == was.last_trigger
     and @shots == was.shots
+    and @rig == was.rig
 }
 
 pub fn Controller.catch_up(edit self, conditions: Conditions) {
@@ -100,6 +105,13 @@ pub fn Controller.catch_up(edit self, conditions: Conditions) {
 
   @pack = @pack_at(conditions)
   @updated_at = max(@updated_at, conditions.now)
+}
+
+// Gives the pack a place in a rig, or in none. The time until now counts in its old place.
+pub fn Controller.move_to(edit self, rig: RigId?, backlog: Backlog, conditions: Conditions) {
+  @catch_up(conditions)
+  @rig = rig
+  @pack.wait_behind(backlog)
 }
 
 // Settings are numbered apart from triggers. A late copy of old ones mustn't change the lighting.
