@@ -1,14 +1,21 @@
 // What's saved, and the rules that every change to it has to follow.
 import server/saved_state
 import server/store
-import ./controller { Conditions, Controller, Handled, Number, PackId, Setup, Shot, pack_count }
+import ./controller {
+  Conditions, Controller, Handled, Number, PackId, RigId, Setup, Shot, pack_count, rig_count,
+}
 import ./division { Division }
+import ./lineup { Lineup, seat }
 import ./pack { Mode }
 import ./quantities { Milliseconds, Watts }
+import ./rig { Arrangement, Rig }
 
 pub type State {
   // A pack has no row until its first change.
   packs: store.Table<PackId, Controller> = store.Table(max_rows: pack_count),
+
+  // Nor has a rig.
+  rigs: store.Table<RigId, Rig> = store.Table(max_rows: rig_count),
 
   // The limit that every pack has charged at since its last change. Until one is saved it's the
   // least there is, so that no pack is ready early.
@@ -97,6 +104,32 @@ pub fn State.controller(self, id: PackId) -> Controller { @packs.get(id) else Co
 
 fn State.put(edit self, id: PackId, take controller: Controller) { @packs.put(id, controller) }
 
+pub fn State.rig(self, id: RigId) -> Rig { @rigs.get(id) else Rig() }
+
+spec fn State.shares_outlet(self, id: PackId) -> Bool {
+  @controller(id).rig is some(rig) and @rig(rig).lineup.sharing is :shared
+}
+
+pub fn State.members(self, lineup: Lineup) -> List<Controller> {
+  lineup.packs.map(id => @controller(id))
+}
+
+fn State.put_members(edit self, lineup: Lineup, members: [Controller]) {
+  for index, id in lineup.packs { @put(id, members[index]) }
+}
+
+// Saves a pack that was set or fired. If it shares an outlet, that changes the others' turns.
+fn State.put_changed(edit self, id: PackId, controller: Controller, now: Milliseconds) {
+  @put(id, controller)
+  rig = controller.rig else return
+  lineup = @rig(rig).lineup
+  if lineup.sharing is :separate { return }
+
+  var members = @members(lineup)
+  seat(edit members, rig, lineup.sharing, @conditions(now))
+  @put_members(lineup, members)
+}
+
 pub fn State.set(
   edit self,
   id: PackId,
@@ -122,7 +155,7 @@ pub fn State.set(
   // The division that was chosen is the one that's put in force.
   claim if result is :fresh(_) { @controller(id).pack.division == division }
 
-  // Settings that are confirmed are the ones that this pack has saved, and no other pack changes.
+  // Settings that are confirmed are the ones that this pack has saved.
   claim if result is :fresh(setup) | :repeated(setup) {
     @packs.row(id) is some(saved)
       and saved.setup == setup
@@ -131,12 +164,13 @@ pub fn State.set(
       and saved.pack.division.levels == division.levels
   }
 
-  claim @outlet == old @outlet and @packs.differs_only_at(old @packs, id)
+  claim @outlet == old @outlet
+  claim if not (old self).shares_outlet(id) { @packs.differs_only_at(old @packs, id) }
   claim if result is not :fresh(_) { identical(self, old self) }
 
   var controller = @controller(id)
   handled = controller.set(number, mode, division, @conditions(now))
-  if handled is :fresh(_) { @put(id, controller) }
+  if handled is :fresh(_) { @put_changed(id, controller, now) }
   handled
 }
 
@@ -152,32 +186,64 @@ pub fn State.trigger(edit self, id: PackId, number: Number, now: Milliseconds) -
     @controller(id).updated_at == max((old self).controller(id).updated_at, now)
   }
 
-  // Whatever it answers, dark frames too, is what this pack has saved, and no other pack changes.
+  // Whatever it answers, dark frames too, is what this pack has saved.
   claim any Controller.trigger(_, _, _) returned handled { handled == result }
   claim if result is :fresh(shot) | :repeated(shot) {
     @packs.row(id) is some(saved) and saved.shots.has(shot) and shot.number == number
   }
 
-  claim @outlet == old @outlet and @packs.differs_only_at(old @packs, id)
+  claim @outlet == old @outlet
+  claim if not (old self).shares_outlet(id) { @packs.differs_only_at(old @packs, id) }
   claim if result is not :fresh(_) { identical(self, old self) }
 
   var controller = @controller(id)
   handled = controller.trigger(number, @conditions(now))
-  if handled is :fresh(_) { @put(id, controller) }
+  if handled is :fresh(_) { @put_changed(id, controller, now) }
   handled
 }
 
-// The simulated time of the last change to any pack.
+// Returns none if one of the packs is in another rig.
+pub fn State.arrange(
+  edit self,
+  id: RigId,
+  number: Number,
+  lineup: Lineup,
+  now: Milliseconds,
+) -> Handled<Arrangement>? {
+  var rig = @rig(id), members = @members(lineup)
+  former = rig.lineup
+  conditions = @conditions(now)
+  handled = try rig.arrange(id, number, lineup, edit members, conditions)
+  if handled is :fresh(_) {
+    var leavers = @members(former)
+    for edit leaver in leavers { leaver.move_to(none, 0, conditions) }
+    @put_members(former, leavers)
+    @put_members(lineup, members)  // This takes back any that stay.
+    @rigs.put(id, rig)
+  }
+
+  handled
+}
+
+// The simulated time of the last change to any pack or rig.
 pub fn State.latest_update(self) -> Milliseconds {
   // A pack that's ahead of this would stand still after a restart, until the time caught up.
   claim every id: PackId {
     if @packs.row(id) is some(pack) { pack.updated_at <= result }
   }
 
-  // A time that's later than every pack's would charge and cool them for free.
-  claim result == 0 or any id: PackId { @packs.row(id)?.updated_at == result }
+  claim every id: RigId {
+    if @rigs.row(id) is some(rig) { rig.updated_at <= result }
+  }
 
-  @packs.all().values().map(controller => controller.updated_at).max() else 0
+  // A time that's later than every change's would charge and cool the packs for free.
+  claim result == 0
+    or any id: PackId { @packs.row(id)?.updated_at == result }
+    or any id: RigId { @rigs.row(id)?.updated_at == result }
+
+  of_packs = @packs.all().values().map(controller => controller.updated_at).max() else 0
+  of_rigs = @rigs.all().values().map(rig => rig.updated_at).max() else 0
+  max(of_packs, of_rigs)
 }
 
 // Moves the packs to other outlets. Each is first brought up to date on its old one, or the time

@@ -124,3 +124,73 @@ test "the time goes on from the latest change, whichever pack had it" {
 
   expect state.latest_update() == 9_000
 }
+
+// ## Rigs
+
+fn shared(packs: List<PackId>) -> Lineup { Lineup { sharing: :shared, packs } }
+
+// Packs 1 and 2 are empty, need 2,000 J each, and share an outlet as rig 1.
+fn rigged() -> State {
+  var state = State { outlet: 1_000 }
+  for id in 1..=2 { state.put(id, Controller().then_set(1)) }
+  expect state.arrange(1, 1, shared([1, 2]), 0)
+    == :fresh(Arrangement { number: 1, ready_in: 4_000 })
+  state
+}
+
+// The joules in packs 1 and 2.
+fn State.joules(self, now: Milliseconds) -> List<Int> {
+  [1, 2].map(id => @controller(id).pack_at(@conditions(now)).charge / 1_000)
+}
+
+test "an earlier pack that's fired takes the outlet back" {
+  var state = rigged()
+  expect state.trigger(1, 1, 2_500) is :fresh(shot) and shot.ready_in == 2_000
+  expect state.joules(4_500) == [2_000, 500]
+  expect state.joules(4_600) == [2_000, 600]
+}
+
+test "an earlier pack that's turned off gives the outlet up" {
+  var state = rigged()
+  _ = state.set(1, 2, :matched, Division.all_off(), 500)
+  expect state.joules(600) == [0, 100]
+}
+
+test "a pack that leaves a rig has its own outlet from then on" {
+  var state = rigged()
+  _ = state.arrange(1, 2, each(shared([1]), shared([2]), Lineup {}), 500)
+  expect state.joules(600) == [600, 100]
+}
+
+test "a shared outlet's old limit counts until the last change, even one to an empty rig" {
+  var state = rigged()
+  _ = state.arrange(2, 1, Lineup {}, 1_500)
+  expect state.latest_update() == 1_500
+  state.plug_in(2_000)
+  expect state.joules(1_500) == [1_500, 0]
+  expect state.joules(2_000) == [2_000, 500]
+}
+
+test "a rig that's made with an early time doesn't give two packs the same stretch of it" {
+  var state = State { outlet: 1_000 }
+  state.put(1, Controller().then_set(1, now: 500))
+  state.put(2, Controller().then_set(1, now: 0))
+  _ = state.arrange(1, 1, shared([1, 2]), 0)
+  expect state.joules(2_500) == [2_000, 500]
+}
+
+test "a pack in another rig is taken, which changes nothing and leaves the number free" {
+  var state = rigged()
+  expect state.arrange(2, 1, shared([3, 2]), 100) is none
+  expect state.latest_update() == 0 and state.controller(3).rig is none
+  expect state.arrange(2, 1, shared([3]), 100) is some(:fresh(_))
+}
+
+test "a number that isn't new is a repeat or stale, and never taken" {
+  var state = rigged()
+  :fresh(first) = state.arrange(2, 5, shared([3, 4]), 0) else panic("those packs are free")
+  expect state.arrange(2, 5, shared([3, 4]), 100) == :repeated(first)
+  expect state.arrange(2, 5, Lineup { sharing: :separate, packs: [3, 4] }, 100) == :stale
+  expect state.arrange(2, 5, each(shared([4, 3]), shared([1]), Lineup {}), 100) == :stale
+  expect state.arrange(2, 4, each(shared([3, 4]), shared([1])), 100) == :stale
+}
