@@ -47,44 +47,60 @@ pub fn respond(studio: Studio, datagram: [u8]) -> Text? {
     :set(id, number, mode, levels) => {
       heading = "SET {id} {number}"
       division = Division.choose(levels) else return "ERR {heading} unmatchable"
-      reply(
-        heading,
-        replies.setup,
-        () => database.change(
-          rules.no_caller(),
-          (state, _) => state.set(id, number, mode, division, studio.now()),
-        ),
-      )
+      handled = database.change(
+        rules.no_caller(),
+        (state, _) => state.set(id, number, mode, division, studio.now()),
+      ) catch e {
+        return unsaved(heading, e)
+      }
+
+      reply(heading, replies.setup, handled)
     }
-    :fire(id, number) => reply(
-      "FIRE {id} {number}",
-      replies.shot,
-      () => database.change(
+    :fire(id, number) => {
+      heading = "FIRE {id} {number}"
+      handled = database.change(
         rules.no_caller(),
         (state, _) => state.trigger(id, number, studio.now()),
-      ),
-    )
+      ) catch e {
+        return unsaved(heading, e)
+      }
+
+      reply(heading, replies.shot, handled)
+    }
     :status(id) => {
       state = database.state()
       "OK STATUS {id} {replies.status(state.controller(id), state.conditions(studio.now()))}"
     }
+    :rig(id, number, lineup) => {
+      heading = "RIG {id} {number}"
+      handled = database.change(
+        rules.no_caller(),
+        (state, _) => state.arrange(id, number, lineup, studio.now()),
+      ) catch e {
+        return unsaved(heading, e)
+      }
+
+      reply(heading, replies.arrangement, handled else return "ERR {heading} taken")
+    }
+    :rig_status(id) => {
+      state = database.state()
+      rig = state.rig(id)
+      status = replies.rig_status(rig, state.members(rig.lineup), state.conditions(studio.now()))
+      "OK RIGSTATUS {id} {status}"
+    }
   }
 }
 
-// Makes a change, and words its outcome. The heading lets a client match the reply to its request.
-fn reply<T: Copy + Owned>(
-  heading: Str,
-  describe: fn(T) -> Text,
-  make_change: fn() -> Handled<T> fails error.Error,
-) -> Text {
-  handled = make_change() catch e {
-    Log.line("can't save {heading}: {e}")
-    return "ERR {heading} retry"
-  }
-
+// Words a change's outcome. The heading lets a client match the reply to its request.
+fn reply<T>(heading: Str, describe: fn(T) -> Text, handled: Handled<T>) -> Text {
   match handled {
     :fresh(outcome) => "OK {heading} {describe(outcome)}"
     :repeated(outcome) => "OK {heading} {describe(outcome)} repeat"
     :stale => "ERR {heading} stale"
   }
+}
+
+fn unsaved(heading: Str, cause: error.Error) -> Text {
+  Log.line("can't save {heading}: {cause}")
+  "ERR {heading} retry"
 }

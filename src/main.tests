@@ -403,6 +403,39 @@ test "however slow the disk, a change that has begun is answered truly" (
   })
 }
 
+// ## Rigs
+
+test "a rig is made, survives a power failure, and is emptied" {
+  with_server(() => {
+    expect send("RIGSTATUS 9") == "OK RIGSTATUS 9 last_rig=0 outlet=none packs=- ready_ms=0"
+    expect send("RIG 9 4 shared 2,1") == "OK RIG 9 4 ready_ms=0"
+
+    power_loss()
+    start([])
+    expect send("RIG 9 4 shared 2,1") == "OK RIG 9 4 ready_ms=0 repeat"
+    expect send("RIG 8 1 separate 1") == "ERR RIG 8 1 taken"
+    expect send("RIGSTATUS 9") == "OK RIGSTATUS 9 last_rig=4 outlet=shared packs=2,1 ready_ms=0"
+    expect send("STATUS 1").ends_with(" ready_ms=0 rig=9")
+
+    expect send("RIG 9 5 none") == "OK RIG 9 5 ready_ms=0"
+    expect send("STATUS 1").ends_with(" ready_ms=0")
+  })
+}
+
+test "of two rigs that ask for a pack together, one gets it" {
+  with_server(() => {
+    replies = simulate(
+      only: [],
+      () => tasks.map([1, 2], id => send("RIG {id} 1 shared {id},3", "desk-{id}")),
+    )
+    (winner, loser) = if replies[0].starts_with("OK") { (1, 2) } else { (2, 1) }
+    expect replies[winner - 1] == "OK RIG {winner} 1 ready_ms=0"
+    expect replies[loser - 1] == "ERR RIG {loser} 1 taken"
+    expect send("STATUS 3").ends_with(" rig={winner}")
+    expect send("STATUS {loser}").ends_with(" ready_ms=0")
+  })
+}
+
 // ## Two packs through restarts, beside what their client was told
 
 type Side = left | right

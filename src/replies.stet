@@ -1,8 +1,10 @@
 // The details that follow a reply's heading.
 import ./bank { Energy, Wiring }
 import ./controller { Conditions, Controller, Setup, Shot }
+import ./lineup
 import ./pack { Verdict }
 import ./quantities { Joules }
+import ./rig { Arrangement, Rig }
 
 pub fn setup(setup: Setup) -> Text {
   "out={for_each_head(setup.outputs)} dumped={joules(setup.dumped)} ready_ms={setup.ready_in}"
@@ -14,7 +16,7 @@ pub fn shot(shot: Shot) -> Text {
 
 pub fn status(controller: Controller, conditions: Conditions) -> Text {
   pack = controller.pack_at(conditions)
-  fields: List<Text> = [
+  var fields: List<Text> = [
     "last_set={controller.last_setting()}",
     "last_fire={controller.last_trigger}",
     "mode={pack.mode.name}",
@@ -25,7 +27,24 @@ pub fn status(controller: Controller, conditions: Conditions) -> Text {
     "cool_ms={pack.heads.map(head => "{head.ready_in()}").join(",")}",
     "ready_ms={pack.ready_in(conditions.outlet)}",
   ]
+  if controller.rig is some(rig) { fields.push("rig={rig}") }
   fields.join(" ")
+}
+
+pub fn arrangement(arrangement: Arrangement) -> Text { "ready_ms={arrangement.ready_in}" }
+
+pub fn rig_status(rig: Rig, members: [Controller], conditions: Conditions) -> Text {
+  fields: List<Text> = [
+    "last_rig={rig.last_arrangement()}",
+    "outlet={if members.is_empty() { "none" } else { rig.lineup.sharing.name }}",
+    "packs={list_or_dash(rig.lineup.packs.map(id => "{id}"), ",")}",
+    "ready_ms={lineup.ready_in(members, conditions)}",
+  ]
+  fields.join(" ")
+}
+
+fn list_or_dash(items: [Text], separator: Str) -> Text {
+  if items.is_empty() { "-" } else { items.join(separator) }
 }
 
 // One character for each capacitor. Clients count heads from 1.

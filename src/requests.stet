@@ -2,8 +2,9 @@
 must not panic
 
 import ./bank { Energy }
-import ./controller { Number, PackId }
+import ./controller { Number, PackId, RigId }
 import ./division { Levels }
+import ./lineup { Lineup, Sharing, can_be_rigged }
 import ./pack { Mode }
 import ./quantities { Joules }
 
@@ -11,6 +12,8 @@ pub type Request =
   | set(id: PackId, number: Number, mode: Mode, levels: Levels)
   | fire(id: PackId, number: Number)
   | status(id: PackId)
+  | rig(id: RigId, number: Number, lineup: Lineup)
+  | rig_status(id: RigId)
 
 pub type Unreadable =
   | foreign    // It doesn't begin with one of our commands.
@@ -23,13 +26,21 @@ pub fn parse(datagram: [u8]) -> Request fails Unreadable {
       :set(parse_id(id), parse_number(number), parse_mode(mode), parse_levels(levels))
     ["FIRE", id, number] => :fire(parse_id(id), parse_number(number))
     ["STATUS", id] => :status(parse_id(id))
-    ["SET" | "FIRE" | "STATUS", ..] => fail :malformed
+    ["RIG", id, number, "none"] => :rig(parse_rig_id(id), parse_number(number), Lineup {})
+    ["RIG", id, number, sharing, packs] =>
+      :rig(parse_rig_id(id), parse_number(number), parse_lineup(sharing, packs))
+    ["RIGSTATUS", id] => :rig_status(parse_rig_id(id))
+    ["SET" | "FIRE" | "STATUS" | "RIG" | "RIGSTATUS", ..] => fail :malformed
     else => fail :foreign
   }
 }
 
 fn parse_id(word: Str) -> PackId fails Unreadable {
   PackId.of(parse_number(word)) else fail :malformed
+}
+
+fn parse_rig_id(word: Str) -> RigId fails Unreadable {
+  RigId.of(parse_number(word)) else fail :malformed
 }
 
 fn parse_number(word: Str) -> Number fails Unreadable {
@@ -46,4 +57,11 @@ fn parse_levels(word: Str) -> Levels fails Unreadable {
 fn parse_level(word: Str) -> Energy fails Unreadable {
   joules = Joules.read(word) else fail :malformed
   Energy.of(joules.units) else fail :malformed
+}
+
+fn parse_lineup(outlet: Str, list: Str) -> Lineup fails Unreadable {
+  sharing = Sharing.from_name(outlet) else fail :malformed
+  packs = list.split(',').map(word => parse_id(word))
+  if not can_be_rigged(packs) { fail :malformed }
+  Lineup { sharing, packs }
 }
