@@ -1,5 +1,4 @@
 // Carries out a request. A change is answered only once it's on disk.
-import error
 import server/rules
 import server/saved_state
 import ./controller { Handled, Setup, Shot }
@@ -47,41 +46,19 @@ pub fn respond(studio: Studio, datagram: [u8]) -> Text? {
     :set(id, number, mode, levels) => {
       heading = "SET {id} {number}"
       division = Division.choose(levels) else return "ERR {heading} unmatchable"
-      handled = database.change(
-        rules.no_caller(),
-        (state, _) => state.set(id, number, mode, division, studio.now()),
-      ) catch e {
-        return unsaved(heading, e)
-      }
-
-      reply(heading, replies.setup, handled)
+      reply(heading, replies.setup, state => state.set(id, number, mode, division, studio.now()))
     }
-    :fire(id, number) => {
-      heading = "FIRE {id} {number}"
-      handled = database.change(
-        rules.no_caller(),
-        (state, _) => state.trigger(id, number, studio.now()),
-      ) catch e {
-        return unsaved(heading, e)
-      }
-
-      reply(heading, replies.shot, handled)
-    }
+    :fire(id, number) =>
+      reply("FIRE {id} {number}", replies.shot, state => state.trigger(id, number, studio.now()))
     :status(id) => {
       state = database.state()
       "OK STATUS {id} {replies.status(state.controller(id), state.conditions(studio.now()))}"
     }
-    :rig(id, number, lineup) => {
-      heading = "RIG {id} {number}"
-      handled = database.change(
-        rules.no_caller(),
-        (state, _) => state.arrange(id, number, lineup, studio.now()),
-      ) catch e {
-        return unsaved(heading, e)
-      }
-
-      reply(heading, replies.arrangement, handled else return "ERR {heading} taken")
-    }
+    :rig(id, number, lineup) => reply(
+      "RIG {id} {number}",
+      replies.arrangement,
+      state => state.arrange(id, number, lineup, studio.now()),
+    )
     :rig_status(id) => {
       state = database.state()
       rig = state.rig(id)
@@ -91,16 +68,21 @@ pub fn respond(studio: Studio, datagram: [u8]) -> Text? {
   }
 }
 
-// Words a change's outcome. The heading lets a client match the reply to its request.
-fn reply<T>(heading: Str, describe: fn(T) -> Text, handled: Handled<T>) -> Text {
+// Makes a change, and words its outcome. The heading lets a client match the reply to its request.
+fn reply<T: Copy + Owned>(
+  heading: Str,
+  describe: fn(T) -> Text,
+  make_change: fn(edit State) -> Handled<T>,
+) -> Text {
+  handled = database.change(rules.no_caller(), (state, _) => make_change(edit state)) catch e {
+    Log.line("can't save {heading}: {e}")
+    return "ERR {heading} retry"
+  }
+
   match handled {
     :fresh(outcome) => "OK {heading} {describe(outcome)}"
     :repeated(outcome) => "OK {heading} {describe(outcome)} repeat"
     :stale => "ERR {heading} stale"
+    :taken => "ERR {heading} taken"
   }
-}
-
-fn unsaved(heading: Str, cause: error.Error) -> Text {
-  Log.line("can't save {heading}: {cause}")
-  "ERR {heading} retry"
 }

@@ -18,8 +18,12 @@ pub type PackId = Int where 1 <= it <= pack_count
 pub type RigId = Int where 1 <= it <= rig_count
 pub type Number = Int where it >= 1
 
-// How a numbered request was handled. Only a `fresh` one changes the pack.
-pub type Handled<T> = fresh(T) | repeated(T) | stale
+// How a numbered request was handled. Only a `fresh` one changes anything.
+pub type Handled<T> =
+  | fresh(T)
+  | repeated(T)
+  | stale
+  | taken  // A rig asked for a pack that's in another.
 
 pub data Conditions { now: Milliseconds, outlet: Watts }
 
@@ -123,7 +127,7 @@ pub fn Controller.set(
   conditions: Conditions,
 ) -> Handled<Setup> {
   claim (result is :fresh(_)) == (number > old @last_setting())
-  claim @last_setting() == max(number, old @last_setting())
+  claim @last_setting() == max(number, old @last_setting()) and result is not :taken
   claim if result is not :fresh(_) { identical(self, old self) }
   claim @last_trigger == old @last_trigger and @shots == old @shots
 
@@ -180,7 +184,7 @@ pub fn Controller.set(
 
 pub fn Controller.trigger(edit self, number: Number, conditions: Conditions) -> Handled<Shot> {
   claim (result is :fresh(_)) == (number > old @last_trigger)
-  claim @last_trigger == max(number, old @last_trigger)
+  claim @last_trigger == max(number, old @last_trigger) and result is not :taken
   claim if result is not :fresh(_) { identical(self, old self) }
   claim if result is :fresh(shot) | :repeated(shot) { shot.number == number }
 

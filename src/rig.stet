@@ -24,7 +24,7 @@ pub fn Rig.new() -> Rig { Rig {} }
 
 pub fn Rig.last_arrangement(self) -> Int { @arrangement?.number else 0 }
 
-// `members` are the new lineup's packs. Returns none if one of them is in another rig.
+// `members` are the new lineup's packs.
 pub fn Rig.arrange(
   edit self,
   id: RigId,
@@ -32,14 +32,14 @@ pub fn Rig.arrange(
   lineup: Lineup,
   edit members: [Controller],
   conditions: Conditions,
-) -> Handled<Arrangement>? {
+) -> Handled<Arrangement> {
   proved require members.size == lineup.packs.size
 
   if @arrangement is some(latest) and number <= latest.number {
     return if number == latest.number and lineup == @lineup { :repeated(latest) } else { :stale }
   }
 
-  if members.any(member => member.rig is some(other) and other != id) { return none }
+  if members.any(member => member.rig is some(other) and other != id) { return :taken }
 
   // Packs that take turns have to count from the same moment, even if this request's time is early.
   latest_update = members.map(member => member.updated_at).max() else 0

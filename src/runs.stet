@@ -46,7 +46,7 @@ pub fn copy_is_harmless(
   }
 
   match controller.trigger(number, again) {
-    :fresh(_) => false
+    :fresh(_) | :taken => false
     :repeated(answer) => answer == shot
     :stale => true
   }

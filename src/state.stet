@@ -202,18 +202,17 @@ pub fn State.trigger(edit self, id: PackId, number: Number, now: Milliseconds) -
   handled
 }
 
-// Returns none if one of the packs is in another rig.
 pub fn State.arrange(
   edit self,
   id: RigId,
   number: Number,
   lineup: Lineup,
   now: Milliseconds,
-) -> Handled<Arrangement>? {
+) -> Handled<Arrangement> {
   var rig = @rig(id), members = @members(lineup)
   former = rig.lineup
   conditions = @conditions(now)
-  handled = try rig.arrange(id, number, lineup, edit members, conditions)
+  handled = rig.arrange(id, number, lineup, edit members, conditions)
   if handled is :fresh(_) {
     var leavers = @members(former)
     for edit leaver in leavers { leaver.move_to(none, 0, conditions) }

@@ -181,9 +181,9 @@ test "a rig that's made with an early time doesn't give two packs the same stret
 
 test "a pack in another rig is taken, which changes nothing and leaves the number free" {
   var state = rigged()
-  expect state.arrange(2, 1, shared([3, 2]), 100) is none
+  expect state.arrange(2, 1, shared([3, 2]), 100) is :taken
   expect state.latest_update() == 0 and state.controller(3).rig is none
-  expect state.arrange(2, 1, shared([3]), 100) is some(:fresh(_))
+  expect state.arrange(2, 1, shared([3]), 100) is :fresh(_)
 }
 
 test "a number that isn't new is a repeat or stale, and never taken" {
