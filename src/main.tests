@@ -324,10 +324,15 @@ test "while the disk is full nothing fires, but repeats and the status are answe
 test "a server that's restarted on a full disk still answers repeats" {
   with_charged_pack(() => {
     expect send("FIRE 1 1") == full_frame
+
+    // Depending on where its log ends, the store may start read-only and refuse every change.
+    for pack in 2..each(2..62) { _ = send("FIRE {pack} 1") }
+
     kill()
     set_disk_fault(:full)
     start([])
     expect send("FIRE 1 1") == "{full_frame} repeat"
+    expect send("FIRE 1 2") == "ERR FIRE 1 2 retry"
   })
 }
 
