@@ -1,6 +1,5 @@
 // Carries out a request. A change is answered only once it's on disk.
 import server/rules
-import server/saved_state
 import ./controller { Handled, Setup, Shot }
 import ./division { Division }
 import ./replies
@@ -13,15 +12,11 @@ import ./studio { Studio }
 pub fn respond(studio: Studio, datagram: [u8]) -> Text? {
   // What's reported is what the store has returned as saved.
   claim before replies.shot(shot) {
-    any saved_state.Database<State>.change<Handled<Shot>>(_, _) returned saved {
-      saved == :fresh(shot) or saved == :repeated(shot)
-    }
+    any save<Shot>(_) returned saved { saved == :fresh(shot) or saved == :repeated(shot) }
   }
 
   claim before replies.setup(setup) {
-    any saved_state.Database<State>.change<Handled<Setup>>(_, _) returned saved {
-      saved == :fresh(setup) or saved == :repeated(setup)
-    }
+    any save<Setup>(_) returned saved { saved == :fresh(setup) or saved == :repeated(setup) }
   }
 
   // A pack does just what the datagram asks, at a time that came from the studio's clock.
@@ -74,7 +69,7 @@ fn reply<T: Copy + Owned>(
   describe: fn(T) -> Text,
   make_change: fn(edit State) -> Handled<T>,
 ) -> Text {
-  handled = database.change(rules.no_caller(), (state, _) => make_change(edit state)) catch e {
+  handled = save(make_change) catch e {
     Log.line("can't save {heading}: {e}")
     return "ERR {heading} retry"
   }
@@ -84,5 +79,21 @@ fn reply<T: Copy + Owned>(
     :repeated(outcome) => "OK {heading} {describe(outcome)} repeat"
     :stale => "ERR {heading} stale"
     :taken => "ERR {heading} taken"
+  }
+}
+
+// Returns a change's outcome once it's on disk.
+fn save<T: Copy + Owned>(make_change: fn(edit State) -> Handled<T>) -> Handled<T> {
+  database.change(rules.no_caller(), (state, _) => make_change(edit state)) catch e {
+    // After a crash on a full disk, the store may refuse even a change that edits nothing. A repeat
+    // needs only what's on disk already.
+    if e.had_no_effect() {
+      var draft = copy database.state().value
+
+      // allow(lost-edit): only a repeat is answered, and that edits nothing.
+      if make_change(edit draft) is :repeated(outcome) { return :repeated(outcome) }
+    }
+
+    fail e
   }
 }
