@@ -54,6 +54,8 @@ pub fn respond(studio: Studio, datagram: [u8]) -> Text? {
       replies.arrangement,
       state => state.arrange(id, number, lineup, studio.now()),
     )
+    :shoot(id, number) =>
+      reply("SHOOT {id} {number}", replies.volley, state => state.shoot(id, number, studio.now()))
     :rig_status(id) => {
       state = database.state()
       rig = state.rig(id)

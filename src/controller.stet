@@ -9,7 +9,7 @@ import ./pack { Backlog, Flash, Mode, Pack }
 import ./quantities { Milliseconds, Watts }
 
 // A repeat of one of this many latest triggers gets its first answer again.
-const remembered_shots = 32
+pub const remembered_shots = 32
 
 pub const pack_count = 1_000
 pub const rig_count = 1_000
@@ -262,4 +262,11 @@ pub fn Controller.trigger(edit self, number: Number, conditions: Conditions) -> 
   if @shots.size >= remembered_shots { _ = @shots.remove(0) }
   @shots.push(shot)
   :fresh(shot)
+}
+
+// Fires for the pack's rig, which has its own numbers and answers.
+pub fn Controller.fire_for_rig(edit self) -> [Energy; head_count] {
+  proved require @pack.is_ready()
+
+  @pack.fire().outputs
 }

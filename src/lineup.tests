@@ -43,3 +43,26 @@ expect ready_in([], at(0)) == 0
 expect can_be_rigged([8, 7, 6, 5, 4, 3, 2, 1])
 expect not can_be_rigged([9, 8, 7, 6, 5, 4, 3, 2, 1])
 expect not can_be_rigged([3, 2, 3])
+
+test "one pack that's short holds them all, and they keep their charge" {
+  var members = [set_to(100_000), Controller(), set_to(300_000)]
+  expect fire_together(edit members, at(299))
+    == Light { verdict: :held(:charging), outputs: [[0; 4], [0; 4], [0; 4]] }
+  expect fire_together(edit members, at(300))
+    == Light { verdict: :full, outputs: [[100_000, 0, 0, 0], [0; 4], [300_000, 0, 0, 0]] }
+}
+
+test "a hot head is the reason, even behind a pack that's charging" {
+  var hot = set_to(2_000_000)
+  for number in 1..=7 { _ = hot.trigger(number, at(2_000 * number)) }
+  var short = set_to(100_000)
+  _ = short.trigger(1, at(20_000))
+
+  var members = [short, hot]
+  expect fire_together(edit members, at(20_000)).verdict == :held(:hot)
+}
+
+test "a rig with no head on is off" {
+  var members = List.filled(each(0, 1, 2), Controller())
+  expect fire_together(edit members, at(0)).verdict == :held(:off)
+}

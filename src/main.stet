@@ -13,15 +13,24 @@ import server/rules
 import server/saved_state
 import ./commands
 import ./controller
+import ./lineup
 import ./pack
 import ./quantities { Watts }
+import ./rig
 import ./state { database }
 import ./studio { Studio }
 
-// A pack can be fired only by way of the check on its trigger's number, and the change that saves
-// it.
-claim never uses pack.Pack.fire except [controller.Controller.trigger]
+// A pack can be fired only by way of the check on its trigger's number or its rig's, and the change
+// that saves it.
+claim never uses pack.Pack.fire except [
+  controller.Controller.trigger,
+  controller.Controller.fire_for_rig,
+]
+
 claim never uses controller.Controller.trigger except [state.State.trigger]
+claim never uses controller.Controller.fire_for_rig except [lineup.fire_together]
+claim never uses lineup.fire_together except [rig.Rig.shoot]
+claim never uses rig.Rig.shoot except [state.State.shoot]
 
 const host: Host = "127.0.0.1"
 const max_datagram_size = 512
@@ -34,7 +43,7 @@ const max_requests_at_once = 1_000
 data Options is cli.Cli {
   port: net.Port,               // where to listen, on this machine
   data: cli.File?,              // the folder that the packs are saved in (data by default)
-  outlet_watts: Watts = 1_500,  // the most that each pack may draw
+  outlet_watts: Watts = 1_500,  // the most that each outlet gives
 }
 
 data Datagram { sender: net.Peer, bytes: List<u8> }

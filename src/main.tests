@@ -412,14 +412,16 @@ test "however slow the disk, a change that has begun is answered truly" (
 
 test "a rig is made, survives a power failure, and is emptied" {
   with_server(() => {
-    expect send("RIGSTATUS 9") == "OK RIGSTATUS 9 last_rig=0 outlet=none packs=- ready_ms=0"
+    expect send("RIGSTATUS 9")
+      == "OK RIGSTATUS 9 last_rig=0 last_shoot=0 outlet=none packs=- ready_ms=0"
     expect send("RIG 9 4 shared 2,1") == "OK RIG 9 4 ready_ms=0"
 
     power_loss()
     start([])
     expect send("RIG 9 4 shared 2,1") == "OK RIG 9 4 ready_ms=0 repeat"
     expect send("RIG 8 1 separate 1") == "ERR RIG 8 1 taken"
-    expect send("RIGSTATUS 9") == "OK RIGSTATUS 9 last_rig=4 outlet=shared packs=2,1 ready_ms=0"
+    expect send("RIGSTATUS 9")
+      == "OK RIGSTATUS 9 last_rig=4 last_shoot=0 outlet=shared packs=2,1 ready_ms=0"
     expect send("STATUS 1").ends_with(" ready_ms=0 rig=9")
 
     expect send("RIG 9 5 none") == "OK RIG 9 5 ready_ms=0"
@@ -438,6 +440,57 @@ test "of two rigs that ask for a pack together, one gets it" {
     expect replies[loser - 1] == "ERR RIG {loser} 1 taken"
     expect send("STATUS 3").ends_with(" rig={winner}")
     expect send("STATUS {loser}").ends_with(" ready_ms=0")
+  })
+}
+
+const full_volley = "OK SHOOT 1 1 full out={portrait};600,150,0,0 ready_ms=1500"
+
+// Packs 1 and 2 share an outlet as rig 1.
+fn with_charged_rig(scenario: fn()) {
+  with_server(() => {
+    set_up(1)
+    expect send("SET 2 1 free 600,150,0,0").starts_with("OK")
+    expect send("RIG 1 1 shared 1,2").starts_with("OK")
+    wait(1_500ms)
+    scenario()
+  })
+}
+
+test "copies of a SHOOT that arrive together fire once" {
+  with_charged_rig(() => {
+    replies = simulate(only: [], () => tasks.map_index(3, i => send("SHOOT 1 1", "camera-{i}")))
+    expect replies.sorted() == [full_volley, "{full_volley} repeat", "{full_volley} repeat"]
+  })
+}
+
+test "a SHOOT that races one of its packs' triggers lights every head or none" {
+  with_charged_rig(() => {
+    (shot, metered) = simulate(only: [], () => {
+      tasks.all(() => send("SHOOT 1 1"), () => send("FIRE 2 1", "meter"))
+    })
+
+    if shot == full_volley {
+      expect metered.starts_with("OK FIRE 2 1 held:charging out=0,0,0,0 ")
+    } else {
+      expect shot.starts_with("OK SHOOT 1 1 held:charging out=0,0,0,0;0,0,0,0 ")
+      expect metered == "OK FIRE 2 1 full out=600,150,0,0 ready_ms=500"
+    }
+  })
+}
+
+test "while the disk is full no rig fires or changes, but repeats and the status are answered" {
+  with_charged_rig(() => {
+    expect send("SHOOT 1 1") == full_volley
+    wait(1_500ms)
+    set_disk_fault(:full)
+    expect send("SHOOT 1 2") == "ERR SHOOT 1 2 retry"
+    expect send("RIG 1 2 none") == "ERR RIG 1 2 retry"
+    expect send("SHOOT 1 1") == "{full_volley} repeat"
+    expect send("RIGSTATUS 1")
+      == "OK RIGSTATUS 1 last_rig=1 last_shoot=1 outlet=shared packs=1,2 ready_ms=0"
+
+    set_disk_fault(:ok)
+    expect send("SHOOT 1 2").starts_with("OK SHOOT 1 2 full ")
   })
 }
 

@@ -91,7 +91,7 @@ pub fn Pack.rest(edit self, time: Milliseconds, outlet: Watts) {
   for edit head in @heads { head.cool(time) }
 }
 
-spec fn Pack.is_ready(self) -> Bool {
+pub spec fn Pack.is_ready(self) -> Bool {
   @charge == @division.full_charge() and every head in 0..head_count {
     @division.levels[head] == 0 or not @heads[head].is_overheated
   }
@@ -99,7 +99,7 @@ spec fn Pack.is_ready(self) -> Bool {
 
 fn Pack.is_on(self, head: HeadIndex) -> Bool { @division.levels[head] > 0 }
 
-fn Pack.obstacle(self) -> Obstacle? {
+pub fn Pack.obstacle(self) -> Obstacle? {
   if @division.full_charge() == 0 { return :off }
   for head in 0..head_count {
     if @is_on(head) and @heads[head].is_overheated { return :hot }

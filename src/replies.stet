@@ -4,7 +4,7 @@ import ./controller { Conditions, Controller, Setup, Shot }
 import ./lineup
 import ./pack { Verdict }
 import ./quantities { Joules }
-import ./rig { Arrangement, Rig }
+import ./rig { Arrangement, Rig, Volley }
 
 pub fn setup(setup: Setup) -> Text {
   "out={for_each_head(setup.outputs)} dumped={joules(setup.dumped)} ready_ms={setup.ready_in}"
@@ -33,9 +33,15 @@ pub fn status(controller: Controller, conditions: Conditions) -> Text {
 
 pub fn arrangement(arrangement: Arrangement) -> Text { "ready_ms={arrangement.ready_in}" }
 
+pub fn volley(volley: Volley) -> Text {
+  lists = list_or_dash(volley.light.outputs.map(outputs => for_each_head(outputs)), ";")
+  "{verdict(volley.light.verdict)} out={lists} ready_ms={volley.ready_in}"
+}
+
 pub fn rig_status(rig: Rig, members: [Controller], conditions: Conditions) -> Text {
   fields: List<Text> = [
     "last_rig={rig.last_arrangement()}",
+    "last_shoot={rig.last_shoot}",
     "outlet={if members.is_empty() { "none" } else { rig.lineup.sharing.name }}",
     "packs={list_or_dash(rig.lineup.packs.map(id => "{id}"), ",")}",
     "ready_ms={lineup.ready_in(members, conditions)}",

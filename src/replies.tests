@@ -50,3 +50,17 @@ test "the status says which head is overheated, and for how long" {
   expect status(controller, Conditions { now: 6_500, outlet: 2_500 })
     .ends_with(" charge=1250 heat=50,13850,0,0 cool_ms=0,78500,0,0 ready_ms=78500")
 }
+
+test "a SHOOT's reply reads back as exactly its light" (answer: Volley) {
+  reply = volley(answer)
+  [word, outputs, wait] = reply.words().list()[..] else panic("there should be three parts")
+  expect word == verdict(answer.light.verdict)
+  if answer.light.outputs.is_empty() {
+    expect outputs == "out=-"
+  } else {
+    expect field(outputs, "out").split(';').map(list => read_energies(list))
+      == answer.light.outputs.map(pack => pack.map(output => Int(output)))
+  }
+
+  expect field(wait, "ready_ms").to_int() == answer.ready_in
+}

@@ -13,6 +13,7 @@ pub type Request =
   | fire(id: PackId, number: Number)
   | status(id: PackId)
   | rig(id: RigId, number: Number, lineup: Lineup)
+  | shoot(id: RigId, number: Number)
   | rig_status(id: RigId)
 
 pub type Unreadable =
@@ -29,8 +30,9 @@ pub fn parse(datagram: [u8]) -> Request fails Unreadable {
     ["RIG", id, number, "none"] => :rig(parse_rig_id(id), parse_number(number), Lineup {})
     ["RIG", id, number, sharing, packs] =>
       :rig(parse_rig_id(id), parse_number(number), parse_lineup(sharing, packs))
+    ["SHOOT", id, number] => :shoot(parse_rig_id(id), parse_number(number))
     ["RIGSTATUS", id] => :rig_status(parse_rig_id(id))
-    ["SET" | "FIRE" | "STATUS" | "RIG" | "RIGSTATUS", ..] => fail :malformed
+    ["SET" | "FIRE" | "STATUS" | "RIG" | "SHOOT" | "RIGSTATUS", ..] => fail :malformed
     else => fail :foreign
   }
 }

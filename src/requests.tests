@@ -41,6 +41,11 @@ test "a command with a wrong argument is malformed" {
     "RIG 1 1 shared 3,4,03",
     "RIG 1 1 separate 1,2,3,4,5,6,7,8,9",
     "RIG 1 1 both 1,2",
+    "SHOOT",
+    "SHOOT 1",
+    "SHOOT 1 0",
+    "SHOOT 1 1 1",
+    "SHOOT 1001 1",
     "RIGSTATUS",
     "RIGSTATUS 1001",
     "RIGSTATUS 1 1",
@@ -86,5 +91,6 @@ test "a rig's request is read as exactly what was written" (
     expect parse(request) == :rig(id, number, lineup)
   }
 
+  expect parse("SHOOT {id} {number}") == :shoot(id, number)
   expect parse("RIGSTATUS {id}") == :rig_status(id)
 }

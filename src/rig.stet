@@ -3,16 +3,21 @@
 must not panic
 
 import server/store
-import ./controller { Conditions, Controller, Handled, Number, RigId }
-import ./lineup { Lineup, ready_in, seat }
+import ./controller { Conditions, Controller, Handled, Number, RigId, remembered_shots }
+import ./lineup { Light, Lineup, fire_together, ready_in, seat }
 import ./quantities { Milliseconds }
 
 // What came of a new lineup.
 pub data Arrangement { number: Number, ready_in: Milliseconds }
 
+// What came of a SHOOT.
+pub data Volley { number: Number, light: Light, ready_in: Milliseconds }
+
 pub type Rig {
   pub readonly lineup: Lineup = Lineup {},
   pub readonly arrangement: Arrangement? = none,  // the latest
+  pub readonly last_shoot: Int = 0,
+  pub readonly volleys: List<Volley> = [],  // The oldest is first.
 
   // A restart goes on from the latest change, and an empty rig has no pack to keep the time of one.
   pub readonly updated_at: Milliseconds = 0,
@@ -50,4 +55,28 @@ pub fn Rig.arrange(
   @arrangement = arrangement
   @updated_at = max(@updated_at, conditions.now)
   :fresh(arrangement)
+}
+
+// `members` are this rig's packs.
+pub fn Rig.shoot(
+  edit self,
+  id: RigId,
+  number: Number,
+  edit members: [Controller],
+  conditions: Conditions,
+) -> Handled<Volley> {
+  proved require members.size == @lineup.packs.size
+
+  if number <= @last_shoot {
+    return :repeated(@volleys.first_where(volley => volley.number == number) else return :stale)
+  }
+
+  light = fire_together(edit members, conditions)
+  seat(edit members, id, @lineup.sharing, conditions)
+  volley = Volley { number, light, ready_in: ready_in(members, conditions) }
+  @last_shoot = number
+  if @volleys.size >= remembered_shots { _ = @volleys.remove(0) }
+  @volleys.push(volley)
+  @updated_at = max(@updated_at, conditions.now)
+  :fresh(volley)
 }

@@ -8,7 +8,7 @@ import ./division { Division }
 import ./lineup { Lineup, seat }
 import ./pack { Mode }
 import ./quantities { Milliseconds, Watts }
-import ./rig { Arrangement, Rig }
+import ./rig { Arrangement, Rig, Volley }
 
 pub type State {
   // A pack has no row until its first change.
@@ -218,6 +218,18 @@ pub fn State.arrange(
     for edit leaver in leavers { leaver.move_to(none, 0, conditions) }
     @put_members(former, leavers)
     @put_members(lineup, members)  // This takes back any that stay.
+    @rigs.put(id, rig)
+  }
+
+  handled
+}
+
+pub fn State.shoot(edit self, id: RigId, number: Number, now: Milliseconds) -> Handled<Volley> {
+  var rig = @rig(id)
+  var members = @members(rig.lineup)
+  handled = rig.shoot(id, number, edit members, @conditions(now))
+  if handled is :fresh(_) {
+    @put_members(rig.lineup, members)
     @rigs.put(id, rig)
   }
 
