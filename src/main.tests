@@ -478,6 +478,56 @@ test "a SHOOT that races one of its packs' triggers lights every head or none" {
   })
 }
 
+test "whatever fails, a SHOOT that's sent again fires every pack once" {
+  with_charged_rig(() => {
+    _ = send("FIRE 9 1")  // This saves the time, so that a restart can't lose the packs' charge.
+    replies = simulate(() => tasks.map_index(2, i => send("SHOOT 1 1", "camera-{i}")))
+
+    // The restart goes back to the time of the last change, so the heat shows which packs fired.
+    power_loss()
+    start([])
+    has_fired = send("RIGSTATUS 1", "desk").contains(" last_shoot=1 ")
+    for pack in 1..=2 {
+      expect send("STATUS {pack}", "desk").contains(" heat=0,0,0,0 ") == not has_fired
+    }
+
+    if replies.any(reply => reply.starts_with("OK")) { expect has_fired }
+    retry = send("SHOOT 1 1", "camera-again")
+    expect retry == if has_fired { "{full_volley} repeat" } else { full_volley }
+    expect (replies + [retry]).count(reply => reply == full_volley) <= 1
+  })
+}
+
+test "whatever fails, a RIG moves all of its packs or none" {
+  with_charged_rig(() => {
+    replies = simulate(() => tasks.map_index(2, i => send("RIG 1 2 separate 2,3", "desk-{i}")))
+    power_loss()
+    start([])
+    has_moved = send("RIGSTATUS 1").contains(" last_rig=2 last_shoot=0 outlet=separate packs=2,3 ")
+    if replies.any(reply => reply.starts_with("OK")) { expect has_moved }
+    expect [1, 2, 3].map(pack => send("STATUS {pack}").ends_with(" rig=1"))
+      == [not has_moved, true, has_moved]
+    expect send("RIG 1 2 separate 2,3").ends_with(" repeat") == has_moved
+  })
+}
+
+test "a restart with a stronger outlet counts the time before it in turn, at the old limit" {
+  with_server(() => {
+    start_with_outlet(10)
+    expect send("RIG 1 1 shared 1,2").starts_with("OK")
+    expect send("SET 1 1 matched 100,0,0,0").ends_with(" ready_ms=10000")
+    expect send("SET 2 1 matched 2000,0,0,0").starts_with("OK")
+    wait(11s)
+    _ = send("SHOOT 2 1")  // This saves the time, at which pack 2 has had under 2 s of the outlet.
+
+    start_with_outlet(1_000)
+    expect send("SHOOT 1 1").starts_with("OK SHOOT 1 1 held:charging ")
+    expect send("STATUS 1").ends_with(" ready_ms=0 rig=1")
+    wait(2s)
+    expect send("SHOOT 1 2") == "OK SHOOT 1 2 full out=100,0,0,0;2000,0,0,0 ready_ms=2100"
+  })
+}
+
 test "while the disk is full no rig fires or changes, but repeats and the status are answered" {
   with_charged_rig(() => {
     expect send("SHOOT 1 1") == full_volley

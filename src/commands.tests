@@ -1,0 +1,110 @@
+// These use the real store on a fake disk. Unlike main's tests, they get a reply in no time at all.
+import sim
+import system { FakeDisk }
+import tasks
+import server/saved_state
+
+with Fs, Disk, FileInfo, FileControl = FakeDisk.new()
+
+fn Studio.ask(self, request: Str) -> Text { respond(self, request) else "" }
+
+fn pass(time: Duration) { _ = tasks.sleep(time) }
+
+const first_hold = "OK SHOOT 1 1 held:charging out=0,0,0,0;0,0,0,0 ready_ms=300"
+const first_frame = "OK SHOOT 1 2 full out=800,400,200,100;600,150,0,0 ready_ms=1500"
+const last_frame = "OK SHOOT 3 8 full out=0,0,0,0;300,300,0,0;0,0,0,0 ready_ms=400"
+
+fn share_an_outlet(studio: Studio) {
+  expect studio.ask("SET 1 1 matched 800,400,200,100").starts_with("OK")
+  expect studio.ask("SET 2 1 free 600,150,0,0").starts_with("OK")
+  expect studio.ask("RIG 1 1 shared 1,2") == "OK RIG 1 1 ready_ms=1500"
+  expect studio.ask("STATUS 1").ends_with(" ready_ms=1000 rig=1")
+  expect studio.ask("STATUS 2").ends_with(" ready_ms=1500 rig=1")
+}
+
+fn hold_and_retake(studio: Studio) {
+  pass(1_200ms)
+  expect studio.ask("STATUS 2").contains(" charge=300 ")
+  expect studio.ask("SHOOT 1 1") == first_hold
+  pass(300ms)
+  expect studio.ask("SHOOT 1 2") == first_frame
+  expect studio.ask("SHOOT 1 1") == "{first_hold} repeat"
+  status = studio.ask("STATUS 1")
+  expect status.contains(" last_fire=0 ") and status.contains(" heat=800,400,200,100 ")
+}
+
+fn meter_each_pack(studio: Studio) {
+  pass(1_100ms)
+  expect studio.ask("FIRE 2 1") == "OK FIRE 2 1 weak:charging out=120,30,0,0 ready_ms=500"
+  expect studio.ask("SET 1 2 matched 400,200,100,50")
+    == "OK SET 1 2 out=400,200,100,50 dumped=750 ready_ms=0"
+  expect studio.ask("FIRE 1 1") == "OK FIRE 1 1 full out=400,200,100,50 ready_ms=500"
+  expect studio.ask("STATUS 2").ends_with(" ready_ms=1000 rig=1")
+  expect studio.ask("RIGSTATUS 1")
+    == "OK RIGSTATUS 1 last_rig=1 last_shoot=2 outlet=shared packs=1,2 ready_ms=1000"
+}
+
+fn move_to_separate_outlets(studio: Studio) {
+  pass(200ms)
+  expect studio.ask("RIG 1 2 separate 2,1") == "OK RIG 1 2 ready_ms=500"
+  expect studio.ask("STATUS 1").contains(" charge=300 ")
+  expect studio.ask("STATUS 2").contains(" charge=0 ")
+  expect studio.ask("SHOOT 1 2") == "{first_frame} repeat"
+  pass(500ms)
+  expect studio.ask("SHOOT 1 3") == "OK SHOOT 1 3 full out=600,150,0,0;400,200,100,50 ready_ms=500"
+}
+
+fn move_a_pack_to_another_rig(studio: Studio) {
+  expect studio.ask("RIG 2 1 shared 3,2") == "ERR RIG 2 1 taken"
+  expect studio.ask("RIG 1 2 shared 2,1") == "ERR RIG 1 2 stale"
+  expect studio.ask("RIG 2 1 shared 3,3") == "ERR malformed"
+  expect studio.ask("RIG 2 1 shared") == "ERR malformed"
+  expect studio.ask("RIG 2 1 shared 11,12,13,14,15,16,17,18,19") == "ERR malformed"
+  expect studio.ask("SHOOT 1001 1") == "ERR malformed"
+  expect studio.ask("RIG 1 3 none") == "OK RIG 1 3 ready_ms=0"
+  expect studio.ask("SHOOT 1 4") == "OK SHOOT 1 4 held:off out=- ready_ms=0"
+  expect studio.ask("RIGSTATUS 1")
+    == "OK RIGSTATUS 1 last_rig=3 last_shoot=4 outlet=none packs=- ready_ms=0"
+  expect studio.ask("RIG 2 1 shared 3,2") == "OK RIG 2 1 ready_ms=500"
+  expect studio.ask("STATUS 1").ends_with(" ready_ms=500")
+}
+
+fn overheat_a_head(studio: Studio) {
+  expect studio.ask("SET 5 1 matched 2400,0,0,0").starts_with("OK")
+  expect studio.ask("SET 6 1 free 300,300,0,0").starts_with("OK")
+  expect studio.ask("RIG 3 1 shared 5,6,7") == "OK RIG 3 1 ready_ms=2000"
+  for number in 1..=6 {
+    pass(2s)
+    ready_ms = if number == 6 { 74_000 } else { 2_000 }
+    expect studio.ask("SHOOT 3 {number}")
+      == "OK SHOOT 3 {number} full out=2400,0,0,0;300,300,0,0;0,0,0,0 ready_ms={ready_ms}"
+  }
+
+  pass(2s)
+  expect studio.ask("SHOOT 3 7")
+    == "OK SHOOT 3 7 held:hot out=0,0,0,0;0,0,0,0;0,0,0,0 ready_ms=72000"
+  expect studio.ask("SET 5 2 matched 0,0,0,0").starts_with("OK")
+  expect studio.ask("SHOOT 3 8") == last_frame
+}
+
+test "a day with three rigs goes as the owner wrote it out" {
+  sim.set_max_delay(0ms)  // Time passes only where a case says so.
+  with saved_state.Store = database.open_in("data") {
+    database.change(rules.no_caller(), (state, _) => state.plug_in(1_500))
+    studio = Studio.resume(0)
+    share_an_outlet(studio)
+    hold_and_retake(studio)
+    meter_each_pack(studio)
+    move_to_separate_outlets(studio)
+    move_a_pack_to_another_rig(studio)
+    overheat_a_head(studio)
+  }
+
+  Disk.restart(0)  // The store was never closed, and now the power fails.
+  with saved_state.Store = database.open_in("data") {
+    studio = Studio.resume(database.state().latest_update())
+    expect studio.ask("SHOOT 3 8") == "{last_frame} repeat"
+    expect studio.ask("RIGSTATUS 3")
+      == "OK RIGSTATUS 3 last_rig=1 last_shoot=8 outlet=shared packs=5,6,7 ready_ms=400"
+  }
+}
