@@ -79,13 +79,21 @@ pub fn Controller.new() -> Controller { Controller {} }
 
 pub fn Controller.last_setting(self) -> Int { @setup?.number else 0 }
 
+// All that its outlet has had to give since it was last brought up to date.
+pub spec fn Controller.supply(self, conditions: Conditions) -> Int {
+  conditions.outlet * max(conditions.now - @updated_at, 0)
+}
+
+// The pack's own part of that.
+pub spec fn Controller.gain(self, conditions: Conditions) -> Int {
+  min(max(@supply(conditions) - @pack.backlog, 0), @pack.shortfall())
+}
+
 // The pack as it is by now.
 pub fn Controller.pack_at(self, conditions: Conditions) -> Pack {
   spec time = max(conditions.now - @updated_at, 0)
-  spec supply = conditions.outlet * time
-  claim result.charge
-    == min(@pack.charge + max(supply - @pack.backlog, 0), @pack.division.full_charge())
-  claim result.backlog == max(@pack.backlog - supply, 0)
+  claim result.charge == @pack.charge + @gain(conditions)
+  claim result.backlog == max(@pack.backlog - @supply(conditions), 0)
   claim result.mode == @pack.mode and result.division == @pack.division
   claim every head in 0..head_count { result.heads[head].follows(@pack.heads[head], time, 0) }
 
@@ -111,8 +119,35 @@ pub fn Controller.catch_up(edit self, conditions: Conditions) {
   @updated_at = max(@updated_at, conditions.now)
 }
 
+// Whether this is what `was` becomes by resting until now, and then giving `light`. It may have
+// been given another place.
+pub spec fn Controller.follows(
+  self,
+  was: Controller,
+  conditions: Conditions,
+  light: [Energy; head_count],
+) -> Bool {
+  time = max(conditions.now - was.updated_at, 0)
+  @pack.charge + light[0] + light[1] + light[2] + light[3] == was.pack.charge + was.gain(conditions)
+    and every head in 0..head_count {
+      @pack.heads[head].follows(was.pack.heads[head], time, light[head])
+    }
+    and @pack.mode == was.pack.mode
+    and @pack.division == was.pack.division
+    and @updated_at == was.updated_at + time
+    and @setup == was.setup
+    and @last_trigger == was.last_trigger
+    and @shots == was.shots
+}
+
+pub spec fn Controller.is_rested(self, was: Controller, conditions: Conditions) -> Bool {
+  @follows(was, conditions, [0, 0, 0, 0])
+}
+
 // Gives the pack a place in a rig, or in none. The time until now counts in its old place.
 pub fn Controller.move_to(edit self, rig: RigId?, backlog: Backlog, conditions: Conditions) {
+  claim @is_rested(old self, conditions) and @rig == rig and @pack.backlog == backlog
+
   @catch_up(conditions)
   @rig = rig
   @pack.wait_behind(backlog)
@@ -130,6 +165,7 @@ pub fn Controller.set(
   claim @last_setting() == max(number, old @last_setting()) and result is not :taken
   claim if result is not :fresh(_) { identical(self, old self) }
   claim @last_trigger == old @last_trigger and @shots == old @shots
+  claim @rig == old @rig and @pack.backlog <= old @pack.backlog
 
   // A repeat of the latest settings gets their first answer.
   claim if result is :fresh(setup) | :repeated(setup) { @setup == setup and setup.number == number }
@@ -188,7 +224,7 @@ pub fn Controller.trigger(edit self, number: Number, conditions: Conditions) -> 
   claim if result is not :fresh(_) { identical(self, old self) }
   claim if result is :fresh(shot) | :repeated(shot) { shot.number == number }
 
-  claim @setup == old @setup
+  claim @setup == old @setup and @rig == old @rig and @pack.backlog <= old @pack.backlog
 
   // The answer is remembered as it was given, with the 31 before it, and a repeat gets just that.
   claim if result is :fresh(shot) { @shots == (old @shots).last_items(31) + [shot] }
@@ -265,8 +301,10 @@ pub fn Controller.trigger(edit self, number: Number, conditions: Conditions) -> 
 }
 
 // Fires for the pack's rig, which has its own numbers and answers.
-pub fn Controller.fire_for_rig(edit self) -> [Energy; head_count] {
-  proved require @pack.is_ready()
+pub fn Controller.fire_for_rig(edit self, conditions: Conditions) -> [Energy; head_count] {
+  proved require @pack_at(conditions).is_ready()
+  claim result == (old @pack.division).outputs() and @follows(old self, conditions, result)
 
+  @catch_up(conditions)
   @pack.fire().outputs
 }

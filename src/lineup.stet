@@ -6,7 +6,7 @@
 must not panic
 
 import server/store
-import ./bank { Energy, head_count }
+import ./bank { Energy, head_count, max_charge }
 import ./controller { Conditions, Controller, PackId, RigId }
 import ./pack { Backlog, Obstacle, Verdict, max_rig_size }
 import ./quantities { Milliseconds, Watts }
@@ -21,47 +21,121 @@ pub data Lineup { sharing: Sharing = :separate, packs: List<PackId> = [] }
 pub Lineup is store.Row
 
 pub fn can_be_rigged(packs: [PackId]) -> Bool {
+  claim if packs.is_empty() { result }
+
   packs.size <= max_rig_size and every j in 0..packs.size {
     every i in 0..j { packs[i] != packs[j] }
   }
 }
 
+// Whether a pack on a shared outlet waits for just what the pack before it does, and then for that
+// pack.
+pub spec fn is_next(member: Controller, before: Controller) -> Bool {
+  member.pack.backlog == before.pack.backlog + before.pack.shortfall()
+}
+
 // Brings a rig's packs up to date as things stood, and then gives each its place in the rig.
 pub fn seat(edit members: [Controller], rig: RigId, sharing: Sharing, conditions: Conditions) {
   proved require members.size <= max_rig_size
+  claim every i in 0..members.size { members[i].is_rested((old members)[i], conditions) }
+  claim every i in 0..members.size { is_seated(members, i, rig, sharing) }
 
   var backlog: Backlog = 0
-  for edit member in members {
-    member.move_to(rig, backlog, conditions)
-    if sharing is :shared { backlog += member.pack.shortfall() }
+  for index in 0..members.size {
+    invariant every i in 0..index { members[i].is_rested((old members)[i], conditions) }
+    invariant every i in 0..index { is_seated(members, i, rig, sharing) }
+    invariant every i in index..members.size { identical(members[i], (old members)[i]) }
+    invariant backlog <= index * max_charge
+    invariant backlog
+      == if sharing is :shared and index > 0 {
+        members[index - 1].pack.backlog + members[index - 1].pack.shortfall()
+      } else {
+        0
+      }
+
+    members[index].move_to(rig, backlog, conditions)
+    if sharing is :shared { backlog += members[index].pack.shortfall() }
   }
+}
+
+pub spec fn is_seated(members: [Controller], index: Int, rig: RigId, sharing: Sharing) -> Bool {
+  0 <= index < members.size
+    and members[index].rig == rig
+    and if sharing is :shared and index > 0 {
+      is_next(members[index], members[index - 1])
+    } else {
+      members[index].pack.backlog == 0
+    }
 }
 
 // How long until all of these packs can give their set levels.
 pub fn ready_in(members: [Controller], conditions: Conditions) -> Milliseconds {
+  claim every member in members {
+    member.pack_at(conditions).ready_in(conditions.outlet) <= result
+  }
+
+  claim result == 0 or any member in members {
+    member.pack_at(conditions).ready_in(conditions.outlet) == result
+  }
+
   members.map(member => member.pack_at(conditions).ready_in(conditions.outlet)).max() else 0
 }
 
 // What a rig's packs gave, in the rig's order.
 pub data Light { verdict: Verdict, outputs: List<[Energy; head_count]> }
 
+// Whether this is the light that a SHOOT is due from these packs.
+pub spec fn Light.is_due_from(self, members: [Controller], conditions: Conditions) -> Bool {
+  is_off = every member in members { member.pack_at(conditions).is_off() }
+  is_ready = every member in members { member.pack_at(conditions).is_ready() }
+  is_hot = any member in members { member.pack_at(conditions).has_hot_head() }
+  is_true = match @verdict {
+    :full => is_ready and not is_off
+    :weak(_) => false
+    :held(:off) => is_off
+    :held(:hot) => is_hot
+    :held(:charging) => not is_ready and not is_hot
+  }
+
+  is_true and @outputs.size == members.size and every i in 0..members.size {
+    every head in 0..head_count {
+      @outputs[i][head] == if @verdict is :full { members[i].pack.division.output(head) } else { 0 }
+    }
+  }
+}
+
 // Fires all of these packs at their set levels, or none of them.
 pub fn fire_together(edit members: [Controller], conditions: Conditions) -> Light {
-  for edit member in members { member.catch_up(conditions) }
+  claim result.is_due_from(old members, conditions)
+  claim result.outputs.size == members.size
+  claim every i in 0..members.size {
+    members[i].follows((old members)[i], conditions, result.outputs[i])
+  }
 
-  if obstacle(members) is some(cause) {
+  if obstacle(members, conditions) is some(cause) {
+    for edit member in members { member.catch_up(conditions) }
     return Light { verdict: :held(cause), outputs: List.filled(members.size, [0; head_count]) }
   }
 
   var outputs = List<[Energy; head_count]>()
-  for edit member in members { outputs.push(member.fire_for_rig()) }
+  for index in 0..members.size {
+    invariant outputs.size == index
+    invariant every i in 0..index {
+      outputs[i] == (old members)[i].pack.division.outputs()
+        and members[i].follows((old members)[i], conditions, outputs[i])
+    }
+
+    invariant every i in index..members.size { identical(members[i], (old members)[i]) }
+
+    outputs.push(members[index].fire_for_rig(conditions))
+  }
 
   Light { verdict: :full, outputs }
 }
 
 // A pack with every head off holds nothing up, unless they all are.
-fn obstacle(members: [Controller]) -> Obstacle? {
-  if members.all(member => member.pack.obstacle() == :off) { return :off }
-  if members.any(member => member.pack.obstacle() == :hot) { return :hot }
-  if members.any(member => member.pack.obstacle() == :charging) { :charging } else { none }
+fn obstacle(members: [Controller], conditions: Conditions) -> Obstacle? {
+  causes = members.map(member => member.pack_at(conditions).obstacle())
+  if causes.all(cause => cause == :off) { return :off }
+  if causes.has(:hot) { :hot } else if causes.has(:charging) { :charging } else { none }
 }

@@ -99,7 +99,18 @@ pub spec fn Pack.is_ready(self) -> Bool {
 
 fn Pack.is_on(self, head: HeadIndex) -> Bool { @division.levels[head] > 0 }
 
+pub spec fn Pack.is_off(self) -> Bool {
+  every head in 0..head_count { @division.levels[head] == 0 }
+}
+
+pub spec fn Pack.has_hot_head(self) -> Bool {
+  any head in 0..head_count { @division.levels[head] > 0 and @heads[head].is_overheated }
+}
+
 pub fn Pack.obstacle(self) -> Obstacle? {
+  claim (result == :off) == @is_off() and (result == :hot) == @has_hot_head()
+  claim (result is none or result == :off) == @is_ready()
+
   if @division.full_charge() == 0 { return :off }
   for head in 0..head_count {
     if @is_on(head) and @heads[head].is_overheated { return :hot }
@@ -137,16 +148,11 @@ pub fn Pack.fire(edit self) -> Flash {
   claim (result.verdict is :held(_)) == is_dark
 
   // The reason says what to do about the frame: turn a head on, let one cool, or wait for charge.
-  spec is_off = every head in 0..head_count { (old @division).levels[head] == 0 }
-  spec has_hot_head = any head in 0..head_count {
-    (old @division).levels[head] > 0 and old @heads[head].is_overheated
-  }
-
   claim if result.verdict is :weak(reason) | :held(reason) {
     match reason {
-      :off => is_off
-      :hot => has_hot_head
-      :charging => not has_hot_head and old @charge < @division.full_charge()
+      :off => (old self).is_off()
+      :hot => (old self).has_hot_head()
+      :charging => not (old self).has_hot_head() and old @charge < @division.full_charge()
     }
   }
 

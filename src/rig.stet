@@ -4,7 +4,7 @@ must not panic
 
 import server/store
 import ./controller { Conditions, Controller, Handled, Number, RigId, remembered_shots }
-import ./lineup { Light, Lineup, fire_together, ready_in, seat }
+import ./lineup { Light, Lineup, fire_together, is_seated, ready_in, seat }
 import ./quantities { Milliseconds }
 
 // What came of a new lineup.
@@ -22,6 +22,14 @@ pub type Rig {
   // A restart goes on from the latest change, and an empty rig has no pack to keep the time of one.
   pub readonly updated_at: Milliseconds = 0,
 }
+  // Only SHOOTs that have happened are remembered, and each has one answer.
+  claim @volleys.size <= remembered_shots
+  claim every volley in @volleys { volley.number <= @last_shoot }
+
+  // allow(slow-guard): there are at most 32.
+  claim every j in 0..@volleys.size {
+    every i in 0..j { @volleys[i].number < @volleys[j].number }
+  }
 
 pub Rig is store.Row
 
@@ -40,21 +48,57 @@ pub fn Rig.arrange(
 ) -> Handled<Arrangement> {
   proved require members.size == lineup.packs.size
 
+  spec is_new = number > old @last_arrangement()
+  spec is_free = every member in old members { member.rig is none or member.rig == id }
+  claim (result is :fresh(_)) == (is_new and is_free)
+    and (result is :taken) == (is_new and not is_free)
+  claim (result is :repeated(_)) == (number == old @last_arrangement() and lineup == old @lineup)
+  claim if result is not :fresh(_) {
+    identical(self, old self) and identical(members, old members)
+  }
+
+  claim @last_shoot == old @last_shoot and @volleys == old @volleys
+
+  // A lineup is confirmed only if it's the one in force, and a repeat gets its first answer.
+  claim if result is :fresh(answer) | :repeated(answer) {
+    @arrangement == answer and answer.number == number and @lineup == lineup
+  }
+
+  // The packs keep their settings, charge and heat, and take their new places at one moment.
+  spec start = starting_conditions(old members, conditions)
+  claim if result is :fresh(answer) {
+    @updated_at == max(old @updated_at, conditions.now)
+      and answer.ready_in == ready_in(members, start)
+      and every i in 0..members.size {
+        members[i].is_rested((old members)[i], start)
+          and members[i].updated_at == start.now
+          and is_seated(members, i, id, lineup.sharing)
+      }
+  }
+
   if @arrangement is some(latest) and number <= latest.number {
     return if number == latest.number and lineup == @lineup { :repeated(latest) } else { :stale }
   }
 
   if members.any(member => member.rig is some(other) and other != id) { return :taken }
 
-  // Packs that take turns have to count from the same moment, even if this request's time is early.
-  latest_update = members.map(member => member.updated_at).max() else 0
-  start = Conditions { ..conditions, now: max(conditions.now, latest_update) }
-  seat(edit members, id, lineup.sharing, start)
-  arrangement = Arrangement { number, ready_in: ready_in(members, start) }
+  at_start = starting_conditions(members, conditions)
+  seat(edit members, id, lineup.sharing, at_start)
+  arrangement = Arrangement { number, ready_in: ready_in(members, at_start) }
   @lineup = lineup
   @arrangement = arrangement
   @updated_at = max(@updated_at, conditions.now)
   :fresh(arrangement)
+}
+
+// Packs that take turns have to count from the same moment, even if a request's time is early.
+pub fn starting_conditions(members: [Controller], conditions: Conditions) -> Conditions {
+  claim result.outlet == conditions.outlet and result.now >= conditions.now
+  claim every member in members { member.updated_at <= result.now }
+  claim result.now == conditions.now or any member in members { member.updated_at == result.now }
+
+  latest_update = members.map(member => member.updated_at).max() else 0
+  Conditions { ..conditions, now: max(conditions.now, latest_update) }
 }
 
 // `members` are this rig's packs.
@@ -66,6 +110,32 @@ pub fn Rig.shoot(
   conditions: Conditions,
 ) -> Handled<Volley> {
   proved require members.size == @lineup.packs.size
+  claim (result is :fresh(_)) == (number > old @last_shoot) and result is not :taken
+  claim @last_shoot == max(number, old @last_shoot)
+  claim if result is not :fresh(_) {
+    identical(self, old self) and identical(members, old members)
+  }
+
+  claim if result is :fresh(volley) | :repeated(volley) { volley.number == number }
+  claim @lineup == old @lineup and @arrangement == old @arrangement
+
+  // The answer is remembered as it was given, with the 31 before it, and a repeat gets just that.
+  claim if result is :fresh(volley) { @volleys == (old @volleys).last_items(31) + [volley] }
+  claim if result is :repeated(volley) { (old @volleys).has(volley) }
+  claim every volley in old @volleys {
+    if volley.number == number { result == :repeated(volley) }
+  }
+
+  // The light that's reported is the light that's due, and each pack gave just its part of it.
+  claim if result is :fresh(volley) {
+    volley.light.is_due_from(old members, conditions)
+      and volley.ready_in == ready_in(members, conditions)
+      and @updated_at == max(old @updated_at, conditions.now)
+      and every i in 0..members.size {
+        members[i].follows((old members)[i], conditions, volley.light.outputs[i])
+          and is_seated(members, i, id, @lineup.sharing)
+      }
+  }
 
   if number <= @last_shoot {
     return :repeated(@volleys.first_where(volley => volley.number == number) else return :stale)

@@ -8,7 +8,7 @@ import ./division { Division }
 import ./lineup { Lineup, seat }
 import ./pack { Mode }
 import ./quantities { Milliseconds, Watts }
-import ./rig { Arrangement, Rig, Volley }
+import ./rig { Arrangement, Rig, Volley, starting_conditions }
 
 pub type State {
   // A pack has no row until its first change.
@@ -106,20 +106,64 @@ fn State.put(edit self, id: PackId, take controller: Controller) { @packs.put(id
 
 pub fn State.rig(self, id: RigId) -> Rig { @rigs.get(id) else Rig() }
 
-spec fn State.shares_outlet(self, id: PackId) -> Bool {
-  @controller(id).rig is some(rig) and @rig(rig).lineup.sharing is :shared
+// Whether the other packs are as they were, except that those which share an outlet in `rig` may
+// have been brought up to date and given new turns.
+spec fn State.only_rested_beside(
+  self,
+  was: State,
+  id: PackId,
+  rig: RigId?,
+  now: Milliseconds,
+) -> Bool {
+  every other: PackId {
+    other == id
+      or identical(@packs.row(other), was.packs.row(other))
+      or (was.shares_outlet(rig, other)
+        and @packs.row(other) is some(saved)
+        and saved.is_rested(was.controller(other), was.conditions(now)))
+  }
+}
+
+spec fn State.shares_outlet(self, rig: RigId?, id: PackId) -> Bool {
+  rig is some(number)
+    and @rig(number).lineup is Lineup { sharing: :shared, packs }
+    and packs.has(id)
 }
 
 pub fn State.members(self, lineup: Lineup) -> List<Controller> {
+  claim result.size == lineup.packs.size
+  claim every i in 0..result.size { identical(result[i], @controller(lineup.packs[i])) }
+
   lineup.packs.map(id => @controller(id))
 }
 
 fn State.put_members(edit self, lineup: Lineup, members: [Controller]) {
-  for index, id in lineup.packs { @put(id, members[index]) }
+  proved require members.size == lineup.packs.size
+  claim every i in 0..members.size { identical(@packs.row(lineup.packs[i]), some(members[i])) }
+  claim every id: PackId {
+    lineup.packs.has(id) or identical(@packs.row(id), (old @packs).row(id))
+  }
+
+  claim identical(self, State { ..old self, packs: @packs })
+
+  for index, id in lineup.packs {
+    invariant every i in 0..index { identical(@packs.row(lineup.packs[i]), some(members[i])) }
+    invariant every other: PackId {
+      lineup.packs.has(other) or identical(@packs.row(other), (old @packs).row(other))
+    }
+
+    @put(id, members[index])
+  }
 }
 
 // Saves a pack that was set or fired. If it shares an outlet, that changes the others' turns.
 fn State.put_changed(edit self, id: PackId, controller: Controller, now: Milliseconds) {
+  proved require controller.updated_at >= now
+  spec conditions = (old self).conditions(now)
+  claim @packs.row(id) is some(saved) and saved.is_rested(controller, conditions)
+  claim @only_rested_beside(old self, id, controller.rig, now)
+  claim identical(self, State { ..old self, packs: @packs })
+
   @put(id, controller)
   rig = controller.rig else return
   lineup = @rig(rig).lineup
@@ -164,8 +208,8 @@ pub fn State.set(
       and saved.pack.division.levels == division.levels
   }
 
-  claim @outlet == old @outlet
-  claim if not (old self).shares_outlet(id) { @packs.differs_only_at(old @packs, id) }
+  claim identical(self, State { ..old self, packs: @packs })
+  claim @only_rested_beside(old self, id, (old self).controller(id).rig, now)
   claim if result is not :fresh(_) { identical(self, old self) }
 
   var controller = @controller(id)
@@ -192,8 +236,8 @@ pub fn State.trigger(edit self, id: PackId, number: Number, now: Milliseconds) -
     @packs.row(id) is some(saved) and saved.shots.has(shot) and shot.number == number
   }
 
-  claim @outlet == old @outlet
-  claim if not (old self).shares_outlet(id) { @packs.differs_only_at(old @packs, id) }
+  claim identical(self, State { ..old self, packs: @packs })
+  claim @only_rested_beside(old self, id, (old self).controller(id).rig, now)
   claim if result is not :fresh(_) { identical(self, old self) }
 
   var controller = @controller(id)
@@ -209,6 +253,41 @@ pub fn State.arrange(
   lineup: Lineup,
   now: Milliseconds,
 ) -> Handled<Arrangement> {
+  claim Rig.arrange.calls.size == 1
+  claim before Rig.arrange(was, rig_id, asked, wanted, members, conditions) {
+    was == (old self).rig(id)
+      and rig_id == id
+      and asked == number
+      and wanted == lineup
+      and members == (old self).members(lineup)
+      and conditions == Conditions { now, outlet: old @outlet }
+  }
+
+  claim any Rig.arrange(_, _, _, _, _, _) returned handled { handled == result }
+  claim if result is :fresh(answer) | :repeated(answer) {
+    @rigs.row(id) is some(saved) and saved.arrangement == answer and saved.lineup == lineup
+  }
+
+  claim @outlet == old @outlet and @rigs.differs_only_at(old @rigs, id)
+  claim if result is not :fresh(_) { identical(self, old self) }
+
+  // The packs that join, stay or leave are only brought up to date, and no other is touched.
+  spec start = starting_conditions((old self).members(lineup), (old self).conditions(now))
+  claim if result is :fresh(_) {
+    every pack: PackId {
+      if lineup.packs.has(pack) {
+        @controller(pack).is_rested((old self).controller(pack), start)
+          and @controller(pack).rig == id
+      } else if (old self).rig(id).lineup.packs.has(pack) {
+        @controller(pack).is_rested((old self).controller(pack), (old self).conditions(now))
+          and @controller(pack).rig is none
+          and @controller(pack).pack.backlog == 0
+      } else {
+        identical(@packs.row(pack), (old @packs).row(pack))
+      }
+    }
+  }
+
   var rig = @rig(id), members = @members(lineup)
   former = rig.lineup
   conditions = @conditions(now)
@@ -225,6 +304,41 @@ pub fn State.arrange(
 }
 
 pub fn State.shoot(edit self, id: RigId, number: Number, now: Milliseconds) -> Handled<Volley> {
+  spec lineup = (old self).rig(id).lineup
+  claim (result is :fresh(_)) == (number > (old self).rig(id).last_shoot)
+  claim any Rig.shoot(_, _, _, _, _) returned handled { handled == result }
+  claim if result is :fresh(volley) | :repeated(volley) {
+    @rigs.row(id) is some(saved) and saved.volleys.has(volley) and volley.number == number
+  }
+
+  claim every volley in (old self).rig(id).volleys {
+    if volley.number == number { result == :repeated(volley) }
+  }
+
+  // Each pack is saved as the light that's reported left it, and no other is touched.
+  claim if result is :fresh(volley) {
+    volley.light.is_due_from((old self).members(lineup), (old self).conditions(now))
+      and every i in 0..lineup.packs.size {
+        @controller(lineup.packs[i]).follows(
+          (old self).controller(lineup.packs[i]),
+          (old self).conditions(now),
+          volley.light.outputs[i],
+        )
+      }
+  }
+
+  claim every pack: PackId {
+    lineup.packs.has(pack) or identical(@packs.row(pack), (old @packs).row(pack))
+  }
+
+  claim every pack: PackId { keeps_heat((old self).controller(pack), @controller(pack)) }
+  claim every pack: PackId {
+    keeps_charge((old self).controller(pack), @controller(pack), @outlet)
+  }
+
+  claim @outlet == old @outlet and @rigs.differs_only_at(old @rigs, id)
+  claim if result is not :fresh(_) { identical(self, old self) }
+
   var rig = @rig(id)
   var members = @members(rig.lineup)
   handled = rig.shoot(id, number, edit members, @conditions(now))
