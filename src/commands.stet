@@ -1,9 +1,11 @@
 // Carries out a request. A change is answered only once it's on disk.
 import server/rules
+import server/saved_state
 import ./controller { Handled, Setup, Shot }
 import ./division { Division }
 import ./replies
 import ./requests
+import ./rig { Arrangement, Volley }
 import ./state { State, database }
 import ./studio { Studio }
 
@@ -19,7 +21,17 @@ pub fn respond(studio: Studio, datagram: [u8]) -> Text? {
     any save<Setup>(_) returned saved { saved == :fresh(setup) or saved == :repeated(setup) }
   }
 
-  // A pack does just what the datagram asks, at a time that came from the studio's clock.
+  claim before replies.arrangement(answer) {
+    any save<Arrangement>(_) returned saved {
+      saved == :fresh(answer) or saved == :repeated(answer)
+    }
+  }
+
+  claim before replies.volley(volley) {
+    any save<Volley>(_) returned saved { saved == :fresh(volley) or saved == :repeated(volley) }
+  }
+
+  // A pack or a rig does just what the datagram asks, at a time that came from the studio's clock.
   claim before State.trigger(_, id, number, now) {
     any requests.parse(_) returned request { request == :fire(id, number) }
       and any Studio.now(_) returned time { time == now }
@@ -27,6 +39,16 @@ pub fn respond(studio: Studio, datagram: [u8]) -> Text? {
 
   claim before State.set(_, id, number, mode, division, now) {
     any requests.parse(_) returned request { request == :set(id, number, mode, division.levels) }
+      and any Studio.now(_) returned time { time == now }
+  }
+
+  claim before State.arrange(_, id, number, lineup, now) {
+    any requests.parse(_) returned request { request == :rig(id, number, lineup) }
+      and any Studio.now(_) returned time { time == now }
+  }
+
+  claim before State.shoot(_, id, number, now) {
+    any requests.parse(_) returned request { request == :shoot(id, number) }
       and any Studio.now(_) returned time { time == now }
   }
 
@@ -86,16 +108,31 @@ fn reply<T: Copy + Owned>(
 
 // Returns a change's outcome once it's on disk.
 fn save<T: Copy + Owned>(make_change: fn(edit State) -> Handled<T>) -> Handled<T> {
+  claim if succeeds {
+    any saved_state.Database<State>.change<Handled<T>>(_, _) returned saved {
+      identical(saved, result)
+    }
+      or (result is :repeated(_) and any try_on<T>(state, _) returned handled {
+        identical(handled, result) and any saved_state.Database<State>.state(_) returned synced {
+          identical(synced.value, state)
+        }
+      })
+  }
+
   database.change(rules.no_caller(), (state, _) => make_change(edit state)) catch e {
     // After a crash on a full disk, the store may refuse even a change that edits nothing. A repeat
     // needs only what's on disk already.
-    if e.had_no_effect() {
-      var draft = copy database.state().value
-
-      // allow(lost-edit): only a repeat is answered, and that edits nothing.
-      if make_change(edit draft) is :repeated(outcome) { return :repeated(outcome) }
+    if e.had_no_effect()
+        and try_on(copy database.state().value, make_change) is :repeated(outcome) {
+      return :repeated(outcome)
     }
 
     fail e
   }
+}
+
+// What would come of a change, which is made only to a copy.
+fn try_on<T>(take state: State, make_change: fn(edit State) -> Handled<T>) -> Handled<T> {
+  // allow(lost-edit): it's a dry run.
+  make_change(edit state)
 }

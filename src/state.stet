@@ -1,6 +1,7 @@
 // What's saved, and the rules that every change to it has to follow.
 import server/saved_state
 import server/store
+import ./bank { Energy, head_count }
 import ./controller {
   Conditions, Controller, Handled, Number, PackId, RigId, Setup, Shot, pack_count, rig_count,
 }
@@ -55,6 +56,20 @@ pub State is saved_state.Stored {
       all_packs(before, after, (was, now) => keeps_charge(was, now, before.outlet)),
     )
     proved require kept_charge
+
+    kept_lineups =
+      tx.keeps_rule("a RIG's number can't be used again", all_rigs(before, after, keeps_lineup))
+    proved require kept_lineups
+
+    kept_volleys = tx.keeps_rule(
+      "a SHOOT's number can't be used again, or its answer rewritten",
+      all_rigs(before, after, keeps_volleys),
+    )
+    proved require kept_volleys
+
+    kept_rig_time =
+      tx.keeps_rule("a rig's time can't go back", all_rigs(before, after, keeps_rig_time))
+    proved require kept_rig_time
   }
 }
 
@@ -92,9 +107,38 @@ fn keeps_heat(was: Controller, now: Controller) -> Bool {
   }
 }
 
+// A pack gets nothing until those ahead of it have had their turns.
 fn keeps_charge(was: Controller, now: Controller, outlet: Watts) -> Bool {
-  now.pack.charge <= was.pack.charge + outlet * (now.updated_at - was.updated_at)
+  supply = outlet * (now.updated_at - was.updated_at)
+  now.pack.charge <= was.pack.charge + supply - min(supply, was.pack.backlog)
 }
+
+proof fn following_keeps_the_rules(
+  was: Controller,
+  now: Controller,
+  conditions: Conditions,
+  light: [Energy; head_count],
+) {
+  claim if now.follows(was, conditions, light) {
+    keeps_heat(was, now) and keeps_charge(was, now, conditions.outlet)
+  }
+}
+
+inline fn all_rigs(before: State, after: State, rule: fn(Rig, Rig) -> Bool) -> Bool {
+  after.rigs.all_changes(before.rigs, (_, was, now) => rule(was else Rig(), now else Rig()))
+}
+
+fn keeps_lineup(was: Rig, now: Rig) -> Bool {
+  now.last_arrangement() > was.last_arrangement()
+    or (now.arrangement == was.arrangement and now.lineup == was.lineup)
+}
+
+fn keeps_volleys(was: Rig, now: Rig) -> Bool {
+  now.last_shoot >= was.last_shoot
+    and now.volleys.all(volley => volley.number > was.last_shoot or was.volleys.has(volley))
+}
+
+fn keeps_rig_time(was: Rig, now: Rig) -> Bool { now.updated_at >= was.updated_at }
 
 pub fn State.conditions(self, now: Milliseconds) -> Conditions {
   Conditions { now, outlet: @outlet }
@@ -246,6 +290,26 @@ pub fn State.trigger(edit self, id: PackId, number: Number, now: Milliseconds) -
   handled
 }
 
+// Takes these packs out of their rig, and gives each its own outlet.
+fn State.release(edit self, lineup: Lineup, conditions: Conditions) {
+  claim every id: PackId {
+    if lineup.packs.has(id) {
+      @packs.row(id) is some(saved)
+        and saved.is_rested((old self).controller(id), conditions)
+        and saved.rig is none
+        and saved.pack.backlog == 0
+    } else {
+      identical(@packs.row(id), (old @packs).row(id))
+    }
+  }
+
+  claim identical(self, State { ..old self, packs: @packs })
+
+  var members = @members(lineup)
+  for edit member in members { member.move_to(none, 0, conditions) }
+  @put_members(lineup, members)
+}
+
 pub fn State.arrange(
   edit self,
   id: RigId,
@@ -271,6 +335,14 @@ pub fn State.arrange(
   claim @outlet == old @outlet and @rigs.differs_only_at(old @rigs, id)
   claim if result is not :fresh(_) { identical(self, old self) }
 
+  claim if result is :fresh(_) {
+    number > (old self).rig(id).last_arrangement()
+      and @rig(id).last_arrangement() == number
+      and @rig(id).updated_at == max((old self).rig(id).updated_at, now)
+      and @rig(id).last_shoot == (old self).rig(id).last_shoot
+      and @rig(id).volleys == (old self).rig(id).volleys
+  }
+
   // The packs that join, stay or leave are only brought up to date, and no other is touched.
   spec start = starting_conditions((old self).members(lineup), (old self).conditions(now))
   claim if result is :fresh(_) {
@@ -288,14 +360,21 @@ pub fn State.arrange(
     }
   }
 
+  claim every pack: PackId {
+    keeps_charge((old self).controller(pack), @controller(pack), @outlet)
+  } by {
+    following_keeps_the_rules((old self).controller(pack), @controller(pack), start, [0, 0, 0, 0])
+    following_keeps_the_rules((old self).controller(pack), @controller(pack), @conditions(now), [
+      0, 0, 0, 0,
+    ])
+  }
+
   var rig = @rig(id), members = @members(lineup)
   former = rig.lineup
   conditions = @conditions(now)
   handled = rig.arrange(id, number, lineup, edit members, conditions)
   if handled is :fresh(_) {
-    var leavers = @members(former)
-    for edit leaver in leavers { leaver.move_to(none, 0, conditions) }
-    @put_members(former, leavers)
+    @release(former, conditions)
     @put_members(lineup, members)  // This takes back any that stay.
     @rigs.put(id, rig)
   }
@@ -314,6 +393,13 @@ pub fn State.shoot(edit self, id: RigId, number: Number, now: Milliseconds) -> H
   claim every volley in (old self).rig(id).volleys {
     if volley.number == number { result == :repeated(volley) }
   }
+
+  claim if result is :fresh(_) {
+    @rig(id).updated_at == max((old self).rig(id).updated_at, now)
+  }
+
+  claim @rig(id).lineup == lineup and @rig(id).arrangement == (old self).rig(id).arrangement
+  claim keeps_volleys((old self).rig(id), @rig(id))
 
   // Each pack is saved as the light that's reported left it, and no other is touched.
   claim if result is :fresh(volley) {

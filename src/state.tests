@@ -1,4 +1,3 @@
-import ./bank { Energy }
 import ./lineup { Light }
 import ./pack { Verdict }
 
@@ -27,6 +26,10 @@ fn Controller.then_set(
 fn refusal(was: Controller, make_edit: fn(edit State)) -> Text? {
   var before = State { outlet: 1_000 }
   before.put(1, was)
+  refusal_from(before, make_edit)
+}
+
+fn refusal_from(before: State, make_edit: fn(edit State)) -> Text? {
   var after = copy before, tx = saved_state.fake_tx("", Moment.epoch())
   make_edit(edit after)
   saved_state.run_rules(before, after, edit tx)
@@ -210,6 +213,50 @@ test "a rig remembers its latest 32 SHOOTs, even once it's emptied" {
   expect state.shoot(1, 40, 9_000) is :fresh(_)
   expect state.shoot(1, each(1, 39), 9_000) == :stale
   expect state.latest_update() == 9_000
+}
+
+test "no change may charge a pack before its turn" {
+  before = rigged()
+  expect refusal_from(before, state => { _ = state.shoot(1, 1, each(1_999, 2_001)) }) is none
+
+  var alone = Controller().then_set(1)
+  alone.catch_up(at(each(1, 2_001)))
+  expect refusal_from(before, state => state.put(2, alone))
+    == "a pack can't charge faster than its outlet allows"
+}
+
+// An empty rig that has had this RIG, and then these SHOOTs.
+fn rig_after(arrangement: Number, shoots: [Number], now: Milliseconds = 0) -> Rig {
+  var state = State {}
+  _ = state.arrange(1, arrangement, Lineup {}, now)
+  for number in shoots { _ = state.shoot(1, number, now) }
+  state.rig(1)
+}
+
+fn refusal_to_replace_rig(was: Rig, now: Rig) -> Text? {
+  var before = State {}
+  before.rigs.put(1, was)
+  refusal_from(before, state => state.rigs.put(1, now))
+}
+
+test "no change may forget a RIG, or put another lineup under its number" {
+  rule = "a RIG's number can't be used again"
+  expect refusal_to_replace_rig(rig_after(5, []), rig_after(6, [])) is none
+  expect refusal_to_replace_rig(rig_after(5, []), rig_after(4, [])) == rule
+  expect refusal_to_replace_rig(rig_after(1, []), rigged().rig(1)) == rule
+  expect refusal_from(rigged(), state => state.rigs.remove(1)) == rule
+}
+
+test "no change may forget a SHOOT, or make up an answer for a number that was skipped" {
+  rule = "a SHOOT's number can't be used again, or its answer rewritten"
+  expect refusal_to_replace_rig(rig_after(1, [5]), rig_after(2, [5, 6])) is none
+  expect refusal_to_replace_rig(rig_after(1, [5]), rig_after(2, [])) == rule
+  expect refusal_to_replace_rig(rig_after(1, [5]), rig_after(1, [4, 5])) == rule
+}
+
+test "no change may turn a rig's time back" {
+  expect refusal_to_replace_rig(rig_after(1, [], now: 500), rig_after(2, [], now: 499))
+    == "a rig's time can't go back"
 }
 
 // ## Rigs and their packs, beside a plain model
