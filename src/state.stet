@@ -1,4 +1,6 @@
 // What's saved, and the rules that every change to it has to follow.
+part proofs/seating
+
 import server/saved_state
 import server/store
 import ./bank { Energy, head_count }
@@ -6,7 +8,7 @@ import ./controller {
   Conditions, Controller, Handled, Number, PackId, RigId, Setup, Shot, pack_count, rig_count,
 }
 import ./division { Division }
-import ./lineup { Lineup, seat }
+import ./lineup { Lineup, is_next, seat }
 import ./pack { Mode }
 import ./quantities { Milliseconds, Watts }
 import ./rig { Arrangement, Rig, Volley, starting_conditions }
@@ -70,6 +72,10 @@ pub State is saved_state.Stored {
     kept_rig_time =
       tx.keeps_rule("a rig's time can't go back", all_rigs(before, after, keeps_rig_time))
     proved require kept_rig_time
+
+    if not tx.skips_proof {
+      proved require if before.is_valid() { after.is_valid() }
+    }
   }
 }
 
@@ -208,6 +214,13 @@ fn State.put_changed(edit self, id: PackId, controller: Controller, now: Millise
   claim @only_rested_beside(old self, id, controller.rig, now)
   claim identical(self, State { ..old self, packs: @packs })
 
+  spec was = (old self).controller(id)
+  spec was_valid = (old self).is_valid()
+    and controller.rig == was.rig
+    and controller.pack.backlog <= was.pack.backlog
+    and controller.updated_at == max(was.updated_at, now)
+  claim if was_valid { @is_valid() }
+
   @put(id, controller)
   rig = controller.rig else return
   lineup = @rig(rig).lineup
@@ -216,6 +229,8 @@ fn State.put_changed(edit self, id: PackId, controller: Controller, now: Millise
   var members = @members(lineup)
   seat(edit members, rig, lineup.sharing, @conditions(now))
   @put_members(lineup, members)
+  prove if was_valid { @is_in_order(rig) }
+  prove if was_valid { @is_valid() } by { reseating_keeps_valid(old self, self, rig) }
 }
 
 pub fn State.set(
@@ -255,6 +270,7 @@ pub fn State.set(
   claim identical(self, State { ..old self, packs: @packs })
   claim @only_rested_beside(old self, id, (old self).controller(id).rig, now)
   claim if result is not :fresh(_) { identical(self, old self) }
+  claim if (old self).is_valid() { @is_valid() }
 
   var controller = @controller(id)
   handled = controller.set(number, mode, division, @conditions(now))
@@ -283,6 +299,7 @@ pub fn State.trigger(edit self, id: PackId, number: Number, now: Milliseconds) -
   claim identical(self, State { ..old self, packs: @packs })
   claim @only_rested_beside(old self, id, (old self).controller(id).rig, now)
   claim if result is not :fresh(_) { identical(self, old self) }
+  claim if (old self).is_valid() { @is_valid() }
 
   var controller = @controller(id)
   handled = controller.trigger(number, @conditions(now))
@@ -369,6 +386,8 @@ pub fn State.arrange(
     ])
   }
 
+  claim if (old self).is_valid() { @is_valid() }
+
   var rig = @rig(id), members = @members(lineup)
   former = rig.lineup
   conditions = @conditions(now)
@@ -377,6 +396,8 @@ pub fn State.arrange(
     @release(former, conditions)
     @put_members(lineup, members)  // This takes back any that stay.
     @rigs.put(id, rig)
+    prove @is_in_order(id)
+    prove if (old self).is_valid() { @is_valid() } by { reseating_keeps_valid(old self, self, id) }
   }
 
   handled
@@ -424,6 +445,7 @@ pub fn State.shoot(edit self, id: RigId, number: Number, now: Milliseconds) -> H
 
   claim @outlet == old @outlet and @rigs.differs_only_at(old @rigs, id)
   claim if result is not :fresh(_) { identical(self, old self) }
+  claim if (old self).is_valid() { @is_valid() }
 
   var rig = @rig(id)
   var members = @members(rig.lineup)
@@ -431,6 +453,8 @@ pub fn State.shoot(edit self, id: RigId, number: Number, now: Milliseconds) -> H
   if handled is :fresh(_) {
     @put_members(rig.lineup, members)
     @rigs.put(id, rig)
+    prove if (old self).is_valid() { @is_in_order(id) }
+    prove if (old self).is_valid() { @is_valid() } by { reseating_keeps_valid(old self, self, id) }
   }
 
   handled
@@ -460,7 +484,8 @@ pub fn State.latest_update(self) -> Milliseconds {
 // Moves the packs to other outlets. Each is first brought up to date on its old one, or the time
 // that it has been idle would count at the new rate.
 pub fn State.plug_in(edit self, outlet: Watts) {
-  claim @outlet == outlet
+  claim @outlet == outlet and identical(@rigs, old @rigs)
+  claim if (old self).is_valid() { @is_valid() }
   claim every id: PackId {
     if (old @packs).row(id) is some(was) {
       @packs.row(id) is some(now)
