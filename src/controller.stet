@@ -94,6 +94,8 @@ pub fn Controller.pack_at(self, conditions: Conditions) -> Pack {
   spec time = max(conditions.now - @updated_at, 0)
   claim result.charge == @pack.charge + @gain(conditions)
   claim result.backlog == max(@pack.backlog - @supply(conditions), 0)
+  claim result.is_ready() == (time >= @pack.ready_in(conditions.outlet))
+  claim if time == 0 { result == @pack }
   claim result.mode == @pack.mode and result.division == @pack.division
   claim every head in 0..head_count { result.heads[head].follows(@pack.heads[head], time, 0) }
 
@@ -165,7 +167,8 @@ pub fn Controller.set(
   claim @last_setting() == max(number, old @last_setting()) and result is not :taken
   claim if result is not :fresh(_) { identical(self, old self) }
   claim @last_trigger == old @last_trigger and @shots == old @shots
-  claim @rig == old @rig and @pack.backlog <= old @pack.backlog
+  claim @rig == old @rig
+  claim if result is :fresh(_) { @pack.backlog == (old self).pack_at(conditions).backlog }
 
   // A repeat of the latest settings gets their first answer.
   claim if result is :fresh(setup) | :repeated(setup) { @setup == setup and setup.number == number }
@@ -224,7 +227,8 @@ pub fn Controller.trigger(edit self, number: Number, conditions: Conditions) -> 
   claim if result is not :fresh(_) { identical(self, old self) }
   claim if result is :fresh(shot) | :repeated(shot) { shot.number == number }
 
-  claim @setup == old @setup and @rig == old @rig and @pack.backlog <= old @pack.backlog
+  claim @setup == old @setup and @rig == old @rig
+  claim if result is :fresh(_) { @pack.backlog == (old self).pack_at(conditions).backlog }
 
   // The answer is remembered as it was given, with the 31 before it, and a repeat gets just that.
   claim if result is :fresh(shot) { @shots == (old @shots).last_items(31) + [shot] }

@@ -1,15 +1,22 @@
-// The harm that no run of requests can do to a pack, however long it is, and in whatever order its
-// numbers and times come. The server doesn't use this module. Each function makes such a run, and
-// is proved always to return true.
+// The harm that no run of requests can do to a pack or a rig, however long it is, and in whatever
+// order its numbers and times come. The server doesn't use this module. Each function makes such a
+// run, and is proved always to return true.
 must not panic
 
 import ./bank { Energy, HeadIndex, head_count }
-import ./controller { Conditions, Controller, Number }
+import ./controller { Conditions, Controller, Number, RigId }
 import ./division { Division }
-import ./pack { Mode }
+import ./lineup { Lineup, fire_together, ready_in }
+import ./pack { Backlog, Mode }
 import ./quantities { Milliseconds, Watts }
+import ./rig { Rig }
 
-pub type Action = set(Number, Mode, Division) | trigger(Number) | catch_up
+pub type Action =
+  | set(Number, Mode, Division)
+  | trigger(Number)
+  | catch_up
+  | move(RigId?, Backlog)
+  | shoot
 
 pub data Event { action: Action, conditions: Conditions }
 
@@ -18,6 +25,10 @@ fn play(edit controller: Controller, event: Event) -> [Energy; head_count] {
   match event.action {
     :set(number, mode, division) => _ = controller.set(number, mode, division, event.conditions)
     :catch_up => controller.catch_up(event.conditions)
+    :move(rig, backlog) => controller.move_to(rig, backlog, event.conditions)
+    :shoot => if controller.pack_at(event.conditions).obstacle() is none {
+      return controller.fire_for_rig(event.conditions)
+    }
     :trigger(number) => if controller.trigger(number, event.conditions) is :fresh(shot) {
       return shot.flash.outputs
     }
@@ -93,8 +104,81 @@ pub fn light_is_paid_for(
     invariant light + controller.pack.charge <= charge + outlet * (controller.updated_at - start)
 
     if event.conditions.now > end or event.conditions.outlet != outlet { break }
-    light += play(edit controller, event).sum()
+    spec was = controller
+    given = play(edit controller, event).sum()
+    prove controller.pack.charge + given
+      <= was.pack.charge + outlet * (controller.updated_at - was.updated_at)
+    light += given
   }
 
   light <= charge + outlet * (end - start)
+}
+
+// A RIG if it has a lineup, and otherwise a SHOOT. The packs may be in any state.
+pub data RigEvent {
+  number: Number,
+  lineup: Lineup?,
+  members: List<Controller>,
+  conditions: Conditions,
+}
+
+// However a rig is changed or fired between a SHOOT and its copy, the copy fires nothing, and is
+// never told of a frame other than the one that happened.
+pub fn copy_of_shoot_is_harmless(
+  take rig: Rig,
+  id: RigId,
+  first: RigEvent,
+  between: [RigEvent],
+  again: RigEvent,
+) -> Bool {
+  claim result
+
+  var members = first.members
+  if members.size != rig.lineup.packs.size { return true }
+  :fresh(volley) = rig.shoot(id, first.number, edit members, first.conditions) else return true
+  for event in between {
+    invariant rig.last_shoot >= first.number
+    invariant every kept in rig.volleys { kept.number != first.number or kept == volley }
+
+    members = event.members
+    if members.size != (event.lineup else rig.lineup).packs.size { continue }
+    if event.lineup is some(lineup) {
+      _ = rig.arrange(id, event.number, lineup, edit members, event.conditions)
+    } else {
+      _ = rig.shoot(id, event.number, edit members, event.conditions)
+    }
+  }
+
+  members = again.members
+  if members.size != rig.lineup.packs.size { return true }
+  match rig.shoot(id, first.number, edit members, again.conditions) {
+    :fresh(_) | :taken => false
+    :repeated(answer) => answer == volley and members == again.members
+    :stale => members == again.members
+  }
+}
+
+// After a change, a rig that's left alone is held for just as long as it said.
+pub fn wait_is_exact(
+  take members: List<Controller>,
+  change: Conditions,
+  now: Milliseconds,
+) -> Bool {
+  require now >= change.now and members.all(member => member.updated_at == change.now)
+  claim result
+
+  has_waited = now - change.now >= ready_in(members, change)
+  later = Conditions { ..change, now }
+  prove every member in members {
+    member.pack_at(later).is_ready()
+      == (now - change.now >= member.pack_at(change).ready_in(change.outlet))
+  }
+
+  prove has_waited == every member in members { member.pack_at(later).is_ready() }
+  prove every member in members {
+    if member.pack_at(later).is_off() { member.pack_at(later).is_ready() }
+  }
+
+  light = fire_together(edit members, later)
+  has_waited == (light.verdict is :full | :held(:off))
 }

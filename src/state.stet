@@ -217,9 +217,9 @@ fn State.put_changed(edit self, id: PackId, controller: Controller, now: Millise
   spec was = (old self).controller(id)
   spec was_valid = (old self).is_valid()
     and controller.rig == was.rig
-    and controller.pack.backlog <= was.pack.backlog
+    and controller.pack.backlog == was.pack_at(conditions).backlog
     and controller.updated_at == max(was.updated_at, now)
-  claim if was_valid { @is_valid() }
+  claim if was_valid { @is_valid() and @controller(id).pack == controller.pack }
 
   @put(id, controller)
   rig = controller.rig else return
@@ -231,6 +231,9 @@ fn State.put_changed(edit self, id: PackId, controller: Controller, now: Millise
   @put_members(lineup, members)
   prove if was_valid { @is_in_order(rig) }
   prove if was_valid { @is_valid() } by { reseating_keeps_valid(old self, self, rig) }
+  prove if was_valid { @controller(id).pack.backlog == controller.pack.backlog } by {
+    own_turn_stays(old self, self, rig, lineup.packs.find(id) else 0, now)
+  }
 }
 
 pub fn State.set(
@@ -272,6 +275,11 @@ pub fn State.set(
   claim if result is not :fresh(_) { identical(self, old self) }
   claim if (old self).is_valid() { @is_valid() }
 
+  // The wait still holds once the others have been given their new turns.
+  claim if (old self).is_valid() and result is :fresh(setup) {
+    setup.ready_in == @controller(id).pack.ready_in(@outlet)
+  }
+
   var controller = @controller(id)
   handled = controller.set(number, mode, division, @conditions(now))
   if handled is :fresh(_) { @put_changed(id, controller, now) }
@@ -300,6 +308,11 @@ pub fn State.trigger(edit self, id: PackId, number: Number, now: Milliseconds) -
   claim @only_rested_beside(old self, id, (old self).controller(id).rig, now)
   claim if result is not :fresh(_) { identical(self, old self) }
   claim if (old self).is_valid() { @is_valid() }
+
+  // The wait still holds once the others have been given their new turns.
+  claim if (old self).is_valid() and result is :fresh(shot) {
+    shot.ready_in == @controller(id).pack.ready_in(@outlet)
+  }
 
   var controller = @controller(id)
   handled = controller.trigger(number, @conditions(now))

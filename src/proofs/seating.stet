@@ -105,3 +105,27 @@ proof fn reseating_keeps_valid(before: State, after: State, id: RigId) {
     }
   }
 }
+
+// A pack's turn depends only on the packs before it, so a change to that pack doesn't move it.
+proof fn own_turn_stays(before: State, after: State, id: RigId, index: Int, now: Milliseconds) {
+  spec lineup = before.rig(id).lineup
+  spec conditions = before.conditions(now)
+
+  require before.is_in_order(id), after.is_in_order(id), after.rig(id).lineup == lineup
+  require 0 <= index < lineup.packs.size
+  require every i in 0..index {
+    after.controller(lineup.packs[i]).is_rested(before.controller(lineup.packs[i]), conditions)
+  }
+
+  decreases index
+
+  spec was = before.controller(lineup.packs[index])
+  claim after.controller(lineup.packs[index]).pack.backlog
+    == max(was.pack.backlog - was.supply(conditions), 0)
+
+  prove before.is_in_place(id, index) and after.is_in_place(id, index)
+  if index > 0 {
+    prove before.is_in_place(id, index - 1)
+    own_turn_stays(before, after, id, index - 1, now)
+  }
+}
