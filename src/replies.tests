@@ -1,3 +1,4 @@
+import ./bank { max_charge }
 import ./division { Division }
 
 expect for_each_head([0, 1, 37_500, 100_000]) == "0,0.001,37.5,100"
@@ -63,4 +64,15 @@ test "a SHOOT's reply reads back as exactly its light" (answer: Volley) {
   }
 
   expect field(wait, "ready_ms").to_int() == answer.ready_in
+}
+
+test "the longest reply to a SHOOT fits in a datagram" {
+  outputs: List<[Energy; 4]> = List.filled(8, [max_charge - 1; 4])
+  answer = Volley {
+    number: 1,
+    light: lineup.Light { verdict: :held(:charging), outputs },
+    ready_in: 1 << 48,
+  }
+
+  expect "OK SHOOT 1000 {Int.max_value()} {volley(answer)} repeat\n".size <= 512
 }
