@@ -42,10 +42,6 @@ pub fn seat(edit members: [Controller], rig: RigId, sharing: Sharing, conditions
 
   var backlog: Backlog = 0
   for index in 0..members.size {
-    invariant every i in 0..index { members[i].is_rested((old members)[i], conditions) }
-    invariant every i in 0..index { is_seated(members, i, rig, sharing) }
-    invariant every i in index..members.size { identical(members[i], (old members)[i]) }
-    invariant backlog <= index * max_charge
     invariant backlog
       == if sharing is :shared and index > 0 {
         members[index - 1].pack.backlog + members[index - 1].pack.shortfall()
@@ -120,11 +116,6 @@ pub fn fire_together(edit members: [Controller], conditions: Conditions) -> Ligh
   var outputs = List<[Energy; head_count]>()
   for index in 0..members.size {
     invariant outputs.size == index
-    invariant every i in 0..index {
-      outputs[i] == (old members)[i].pack.division.outputs()
-        and members[i].follows((old members)[i], conditions, outputs[i])
-    }
-
     invariant every i in index..members.size { identical(members[i], (old members)[i]) }
 
     outputs.push(members[index].fire_for_rig(conditions))

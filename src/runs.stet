@@ -168,17 +168,6 @@ pub fn wait_is_exact(
   claim result
 
   has_waited = now - change.now >= ready_in(members, change)
-  later = Conditions { ..change, now }
-  prove every member in members {
-    member.pack_at(later).is_ready()
-      == (now - change.now >= member.pack_at(change).ready_in(change.outlet))
-  }
-
-  prove has_waited == every member in members { member.pack_at(later).is_ready() }
-  prove every member in members {
-    if member.pack_at(later).is_off() { member.pack_at(later).is_ready() }
-  }
-
-  light = fire_together(edit members, later)
+  light = fire_together(edit members, Conditions { ..change, now })
   has_waited == (light.verdict is :full | :held(:off))
 }

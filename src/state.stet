@@ -119,17 +119,6 @@ fn keeps_charge(was: Controller, now: Controller, outlet: Watts) -> Bool {
   now.pack.charge <= was.pack.charge + supply - min(supply, was.pack.backlog)
 }
 
-proof fn following_keeps_the_rules(
-  was: Controller,
-  now: Controller,
-  conditions: Conditions,
-  light: [Energy; head_count],
-) {
-  claim if now.follows(was, conditions, light) {
-    keeps_heat(was, now) and keeps_charge(was, now, conditions.outlet)
-  }
-}
-
 inline fn all_rigs(before: State, after: State, rule: fn(Rig, Rig) -> Bool) -> Bool {
   after.rigs.all_changes(before.rigs, (_, was, now) => rule(was else Rig(), now else Rig()))
 }
@@ -198,9 +187,6 @@ fn State.put_members(edit self, lineup: Lineup, members: [Controller]) {
 
   for index, id in lineup.packs {
     invariant every i in 0..index { identical(@packs.row(lineup.packs[i]), some(members[i])) }
-    invariant every other: PackId {
-      lineup.packs.has(other) or identical(@packs.row(other), (old @packs).row(other))
-    }
 
     @put(id, members[index])
   }
@@ -232,6 +218,13 @@ fn State.put_changed(edit self, id: PackId, controller: Controller, now: Millise
   prove if was_valid { @is_in_order(rig) }
   prove if was_valid { @is_valid() } by { reseating_keeps_valid(old self, self, rig) }
   prove if was_valid { @controller(id).pack.backlog == controller.pack.backlog } by {
+    // Those before it are other packs, which were only brought up to date.
+    prove every i in 0..lineup.packs.size {
+      lineup.packs[i] == id
+        or @controller(lineup.packs[i])
+          .is_rested((old self).controller(lineup.packs[i]), conditions)
+    }
+
     own_turn_stays(old self, self, rig, lineup.packs.find(id) else 0, now)
   }
 }
@@ -392,11 +385,6 @@ pub fn State.arrange(
 
   claim every pack: PackId {
     keeps_charge((old self).controller(pack), @controller(pack), @outlet)
-  } by {
-    following_keeps_the_rules((old self).controller(pack), @controller(pack), start, [0, 0, 0, 0])
-    following_keeps_the_rules((old self).controller(pack), @controller(pack), @conditions(now), [
-      0, 0, 0, 0,
-    ])
   }
 
   claim if (old self).is_valid() { @is_valid() }
@@ -409,7 +397,6 @@ pub fn State.arrange(
     @release(former, conditions)
     @put_members(lineup, members)  // This takes back any that stay.
     @rigs.put(id, rig)
-    prove @is_in_order(id)
     prove if (old self).is_valid() { @is_valid() } by { reseating_keeps_valid(old self, self, id) }
   }
 

@@ -123,9 +123,5 @@ proof fn own_turn_stays(before: State, after: State, id: RigId, index: Int, now:
   claim after.controller(lineup.packs[index]).pack.backlog
     == max(was.pack.backlog - was.supply(conditions), 0)
 
-  prove before.is_in_place(id, index) and after.is_in_place(id, index)
-  if index > 0 {
-    prove before.is_in_place(id, index - 1)
-    own_turn_stays(before, after, id, index - 1, now)
-  }
+  if index > 0 { own_turn_stays(before, after, id, index - 1, now) }
 }
