@@ -1,12 +1,13 @@
 # Portrait studio flash packs
 A UDP server that simulates 1,000 studio flash packs, each with four heads. Capture software sends
-power levels and numbered triggers, and gets back what each head really put out.
+power levels and numbered triggers, and gets back what each head really put out. Several packs can
+be fired as one rig, on one wall outlet if need be.
 
     stet build
     tmp/main --port 7400
 
 It listens on 127.0.0.1 only, and has no sign-in. `--data FOLDER` is where the packs are saved
-(`data` by default), and `--outlet-watts N` is the most that each pack may draw (1,500 by default).
+(`data` by default), and `--outlet-watts N` is the most that each outlet gives (1,500 by default).
 Then, in another bash:
 
     exec 3<>/dev/udp/127.0.0.1/7400
@@ -31,8 +32,18 @@ Then, in another bash:
 - **In `matched` mode,** all heads fire at their set levels or none does. **In `free` mode,** the heads
   that aren't overheated fire with whatever charge there is, in their set ratios.
 
+## A rig
+- **A rig** is up to eight packs, in order, and a pack can be in only one. There are 1,000, which start
+  empty. A pack in a rig still takes SET, and FIRE fires it alone, in its own mode.
+- **On a SHOOT,** its packs all fire at their set levels or none does, even one in free mode. A pack with
+  every head off holds nothing up.
+- **A `shared` outlet** gives its whole limit to the first pack in the list that's short of charge, and
+  then to the next. So an earlier pack that's fired or turned up takes it back. A pack that's short
+  counts the wait for those before it in its `ready_ms`. With `separate`, or in no rig, a pack has an
+  outlet of its own.
+
 ## The protocol
-A request is one datagram of text, of at most 512 bytes, and so is its reply. PACK is 1 to 1000.
+A request is one datagram of text, of at most 512 bytes, and so is its reply. PACK and R are 1 to 1000.
 Energy is in joules (watt-seconds), with up to three decimals, and a list has a value for each head.
 
 | Request | Reply |
@@ -40,41 +51,53 @@ Energy is in joules (watt-seconds), with up to three decimals, and a list has a 
 | `SET PACK N MODE LEVELS` | `OK SET PACK N out=LIST dumped=J ready_ms=T` |
 | `FIRE PACK N` | `OK FIRE PACK N VERDICT out=LIST ready_ms=T` |
 | `STATUS PACK` | `OK STATUS PACK last_set=N last_fire=N mode=MODE out=LIST feeds=WIRING charge=J heat=LIST cool_ms=LIST ready_ms=T` |
+| `RIG R N OUTLET PACKS` or `RIG R N none` | `OK RIG R N ready_ms=T` |
+| `SHOOT R N` | `OK SHOOT R N VERDICT out=LISTS ready_ms=T` |
+| `RIGSTATUS R` | `OK RIGSTATUS R last_rig=N last_shoot=N outlet=OUTLET packs=PACKS ready_ms=T` |
 
 - **SET** takes four levels from 0, which is off, to 2520. Its `out` is the *set levels*: what the heads
   will give in every full flash, each within 3% of what was asked.
 - **FIRE**'s `out` is what the heads gave. The verdict is `full`, `weak:WHY` if there was less light than
   was set, or `held:WHY` if there was none. WHY is `off` if every level is 0, `hot` if a head that's on
   is overheated, and otherwise `charging`.
-- **`ready_ms`** is how long until the pack can give its set levels, so it says when to retake a frame.
+- **`ready_ms`** is how long until the pack, or every pack in the rig, can give its set levels, so it
+  says when to retake a frame.
 - **STATUS**'s `feeds` has a character for each capacitor, from the largest: its head (1 to 4), or `-`.
-  `cool_ms` is how long each overheated head still needs.
+  `cool_ms` is how long each overheated head still needs. If the pack is in a rig, it ends with ` rig=R`.
+- **RIG** replaces what the rig was, and `none` empties it. OUTLET is `shared` or `separate`, and PACKS is
+  one to eight different packs, joined by commas. They keep their settings, charge and heat.
+- **SHOOT**'s verdict is `full` or `held:WHY`, where WHY is as for FIRE, but of all the rig's heads. LISTS
+  has each pack's outputs, in the rig's order, joined by `;`, or `-` for an empty rig.
+- **RIGSTATUS** shows an empty rig as `outlet=none packs=-`.
 
 **N** is from 1 to 2^63 − 1, and has to rise, though it may skip. Each pack counts SET and FIRE
 separately. Start above the numbers that STATUS gives, and wait for a pack's reply before sending it
 the next request. If no reply comes, send the same request again. A repeat of the latest SET, or of
 one of the latest 32 triggers, gets its first reply with ` repeat` at the end. A retake needs a new N.
+Each rig counts RIG like SET and SHOOT like FIRE, apart from its packs' numbers. It keeps its numbers and
+replies when it's changed or emptied.
 
 | Error | Meaning |
 |-|-|
 | `ERR SET PACK N unmatchable` | No division comes within 3%. The levels are too much for the bank, or too far apart. About 260 to 1 is the widest for two heads, but with four a few are refused at 15 to 1, such as `600,600,40,43`. Nothing changed. |
-| `ERR … PACK N stale` | The number isn't new, and this isn't a repeat that's remembered. Nothing changed. |
-| `ERR … PACK N retry` | Saving failed, so it may or may not have happened. Send it again with the same N. |
+| `ERR RIG R N taken` | One of the packs is in another rig. Nothing changed, and N can be used again. |
+| `ERR … N stale` | The number isn't new, and this isn't a repeat that's remembered. Nothing changed. |
+| `ERR … N retry` | Saving failed, so it may or may not have happened. Send it again with the same N. |
 | `ERR malformed` | The command's arguments are wrong. Nothing changed. |
 
 A datagram that's too long, or doesn't begin with one of these commands, gets no reply.
 
 ## What's proved
-**Of one pack,** for every input to its controller, given the time and the outlet that it's told:
+**Of one pack,** for every input to its controller, given the time, the outlet and its turn at it:
 - Each capacitor feeds at most one head, as the wiring's type can't say otherwise. No head gets more
   than its own capacitors hold, and the light is exactly what left the bank.
 - A trigger changes the pack only if its number is higher than any before, and nothing else fires a
-  pack. A repeat of one of the latest 32 gets the very answer that was first given, and an older one is
-  stale. A repeat of the latest SET gets its first answer too.
+  pack but its rig's SHOOT. A repeat of one of the latest 32 gets the very answer that was first given,
+  and an older one is stale. A repeat of the latest SET gets its first answer too.
 - In matched mode, all heads fire at their set levels or none does. A pack that's charged and cool
   does fire them, and a frame is called full exactly when it has those levels and isn't dark.
 - A head keeps the heat of all that it puts out, and loses 100 W and no more. Once it has 12,000 J it
-  stays dark until it's down to 6,000 J, whatever settings and triggers are sent meanwhile.
+  stays dark until it's down to 6,000 J, whatever settings, triggers, RIGs and SHOOTs are sent meanwhile.
 - Over any run of requests, a pack gives no more light than it began with and its outlet could supply.
   Charge leaves the bank only as light, or as a surplus that a SET reports.
 - No head is ever brighter than its set level, and in a weak frame the heads that fire keep their ratios.
@@ -87,33 +110,56 @@ A datagram that's too long, or doesn't begin with one of these commands, gets no
   gets more.
 - Reading a request and running a pack never panic.
 
+**Of rigs:**
+- On a SHOOT, every head in the rig gives its set level or none gives anything. They do fire if every pack
+  is ready and some head is on, and otherwise the reason is the true one. Each pack loses just that
+  charge and gains just that heat, in the change that saves the answer, and no other pack is touched.
+- A SHOOT fires only if its number is higher than any before, however the rig has changed meanwhile. A
+  repeat of one of the latest 32, or of the latest RIG, gets its first answer.
+- No pack is in two rigs. A RIG is `taken` exactly when its number is new and one of its packs is in
+  another rig, and then nothing changes. A RIG leaves its old and new packs' settings alone, and gives
+  them just the charge and cooling that were due by then.
+- From one change to the next, the packs on a shared outlet together gain exactly what its limit
+  supplies, or all that they need if that's less, and each waits for just those before it. No change
+  gives a pack more than its turn has.
+- The wait in the first answer to a RIG or a SHOOT is long enough, and no longer than it has to be, if
+  nothing else changes meanwhile.
+
+The proofs about two rigs and about turns start from data with no rigs, and show that every change
+keeps them true. The server doesn't check them of the data that it opens.
+
 **Of the server:**
 - No saved change lowers a pack's trigger number, SET number or time, changes its settings under a
   number that's been used, rewrites a trigger's answer, or cools a head or charges a bank faster than
-  the pack's time allows. The store also checks these rules on every change.
-- A SET or a trigger acts on the pack that it names, and on no other. Its answer, even for a dark
-  frame, is kept in that pack's row, and is put into words only once the store has returned it as saved.
-- A restart takes up the time from the latest change to any pack. Moving the packs to other outlets
-  first gives each just what the old one had given it by then.
+  the pack's time allows. Nor does one lower a rig's numbers or time, change its packs under a number
+  that's been used, or rewrite a SHOOT's answer. The store also checks these rules on every change.
+- A SET or a trigger acts on the pack that it names. Packs that share its outlet are brought up to date
+  and given new turns, and no other is touched.
+- An answer, even for a dark frame, is kept in its pack's or its rig's row, and is put into words only
+  once the store has returned it as saved.
+- A restart takes up the time from the latest change to any pack or rig. Moving the packs to other
+  outlets first gives each just what the old one had given it by then.
 
 **Where the proofs stop.** They begin with a request that has been read, and end with the answer that's
 to be put into words. They take the store's word that it keeps its rows, and that what it calls saved
 is on disk. They take the clock's word for the time, which is counted in whole milliseconds.
 
 ## What's only tested
-- That a trigger or a SET is on disk before it's answered, and acts once through races, crashes, power
-  failures and a failing disk. That it's answered however slow the disk is, even in a shutdown.
+- That a SET, a trigger, a RIG or a SHOOT is on disk before it's answered, and acts once and as a whole
+  through races, crashes, power failures and a failing disk. That a SET or a trigger is answered however
+  slow the disk is, even in a shutdown.
 - That the clock runs at the real rate and ignores the date, and that a restart with another
   `--outlet-watts` moves the packs to it.
 - The text of requests and replies, including the word `repeat`, and sending each reply to its client.
-- What STATUS says.
+- What STATUS and RIGSTATUS say.
 - That of equally close divisions, the one with the highest voltage is chosen.
-- Whole shoots against a plain model, two packs through generated restarts, and the built server with
-  all 1,000 packs in use.
+- Whole shoots of packs and of rigs against plain models, two packs through generated restarts, and the
+  built server with all 1,000 packs and all 1,000 rigs in use.
 
 ## The code
 In src/, each of these builds on the ones before it: `bank` (capacitors and switches), `division`
-(matching levels), `head` (heat), `pack` (charge and flashes) and `controller` (numbered requests).
-None of them waits or reads a clock. Around them are `requests` and `replies` (the text), `state`
-(what's saved, and its rules), `studio` (the time), `commands` and `main` (the socket). `runs` has only
-proofs, about whole runs of requests.
+(matching levels), `head` (heat), `pack` (charge and flashes), `controller` (numbered requests), `lineup`
+(taking turns and firing together) and `rig` (a rig's numbered requests). None of them waits or reads a
+clock. Around them are `requests` and `replies` (the text), `state` (what's saved, and its rules),
+`studio` (the time), `commands` and `main` (the socket). `runs` has only proofs, about whole runs of
+requests, and `proofs/seating` has those about which rig a pack is in, and its turn.
