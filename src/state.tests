@@ -513,6 +513,7 @@ fn set_up_hall() -> Hall {
 }
 
 test "rigs agree with the model" (steps: Steps) {
+  set_time_limit(120s)  // The model waits out each hot head a millisecond at a time.
   var hall = set_up_hall()
   for step in steps { hall.step(step) }
 }
