@@ -1,24 +1,30 @@
 # Notes
 
 ## Open questions
-None.
+- **Should a spare that's still overheated be able to fire?** The ticket for SWAP says that the spare
+  "goes in ready to fire", but a head that came out overheated can be swapped back in before it's down
+  to 6,000 J. Rule 4, which is SPEC.md's, wins there: the SWAP is made, the head stays dark until it
+  has cooled, and `ready_ms` counts that wait if its place is on. Any other spare goes in ready, however
+  warm. Refusing such a SWAP would keep rule 4 too, but the ticket has no error for it.
 
 ## Rules that must always hold
 1. Each capacitor feeds at most one head per flash, so no charge is spent twice.
 2. A repeated trigger never fires twice, even after a crash.
 3. In matched mode, all heads fire at their set levels or none does.
-4. An overheated head must cool before it fires again.
+4. An overheated head must cool before it fires again, wherever a SWAP has put it.
 5. A pack never charges faster than its outlet allows.
 6. No frame is brighter than it was set to be, even just after the pack is turned down.
 7. A reply gives what each head really put out, and a weak frame is never called full. A
    repeat's reply is that of the flash that happened.
-8. A pack's SET number, trigger number and time never go back, and nor do a rig's RIG number, SHOOT
-   number and time.
+8. A pack's SET number, trigger number, SWAP number and time never go back, and nor do a rig's RIG
+   number, SHOOT number and time.
 9. A SET lights heads alike if it asks the same of them, and never makes a lower one the brighter.
 10. On a SHOOT, every head in the rig fires at its set level or none does, even through a crash, and a
     repeat never fires again.
 11. Packs that share an outlet never together charge faster than its limit.
 12. No pack is in two rigs.
+13. A repeated SWAP never swaps twice, even after a crash.
+14. A SWAP changes no pack's settings or charge, so the children before and after it are lit alike.
 
 ## Other rules
 - "At their set levels" means within 3% of what was asked. A SET's reply confirms what each head will
@@ -36,7 +42,8 @@ None.
 - A new `--outlet-watts` counts from the restart, and time before it counts at the old limit. The
   server saves the new limit first, and doesn't start if it can't. Data that doesn't say what its limit
   was is taken to have had 1 W.
-- An overheated head that's turned off doesn't hold up the others.
+- An overheated head that's turned off, or is the spare, doesn't hold up the others.
+- A spare is cold until its pack's first SWAP, even in data that was saved before there were spares.
 - In free mode, an overheated head's part of the charge stays in the bank, and counts toward the next
   frame.
 - A pack takes the division whose worst head is nearest its level, and of equally close ones, that
@@ -49,8 +56,8 @@ None.
   in the list that's short of charge, even if that pack is too hot to fire.
 - Any change counts from its own moment. The time before it counts as things stood then.
 - A SHOOT treats every pack as matched, and leaves the packs' own trigger numbers alone.
-- While the disk is full, no pack fires or takes new settings, and no rig changes. STATUS, RIGSTATUS
-  and repeats are still answered.
+- While the disk is full, no pack fires, takes new settings or swaps a head, and no rig changes. STATUS,
+  RIGSTATUS and repeats are still answered.
 - On a slow disk, a change is answered once it's saved, however late that is.
 - A shutdown answers the requests that have begun. If the disk hangs, it gives up on them after about
   15 seconds, and answers `retry`.
