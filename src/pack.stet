@@ -39,6 +39,9 @@ pub type Pack {
 
   // What its outlet has to give other packs before it's this one's turn.
   pub readonly backlog: Backlog = 0,
+
+  // The head that's in none of the four places.
+  pub readonly spare: Head = Head(),
 }
   // There's never a surplus, which would make a frame too bright.
   claim @charge <= @division.full_charge()
@@ -51,7 +54,7 @@ pub fn Pack.new() -> Pack {
 
 // Switches to a new division, keeping as much of the charge as it needs. Returns what was dumped.
 pub fn Pack.set(edit self, mode: Mode, division: Division) -> Energy {
-  claim @mode == mode and @division == division and @heads == old @heads
+  claim @mode == mode and @division == division and @heads == old @heads and @spare == old @spare
   claim @charge + result == old @charge and @backlog == old @backlog
   claim result == 0 or @charge == division.full_charge()
 
@@ -62,6 +65,10 @@ pub fn Pack.set(edit self, mode: Mode, division: Division) -> Energy {
   @division = division
   dumped
 }
+
+// Exchanges the spare with the head in this place. A level belongs to the place, and heat to the
+// head, so a spare that's still overheated has to finish cooling before it fires.
+pub fn Pack.swap(edit self, place: HeadIndex) { swap(edit @heads[place], edit @spare) }
 
 pub fn Pack.wait_behind(edit self, backlog: Backlog) { @backlog = backlog }
 
@@ -80,6 +87,7 @@ pub fn Pack.rest(edit self, time: Milliseconds, outlet: Watts) {
   }
 
   claim every head in 0..head_count { @heads[head].follows(old @heads[head], time, 0) }
+  claim @spare.follows(old @spare, time, 0)
 
   // The wait that a client is told is long enough, and no longer than it has to be.
   claim @is_ready() == (time >= old @ready_in(outlet))
@@ -89,6 +97,7 @@ pub fn Pack.rest(edit self, time: Milliseconds, outlet: Watts) {
   @backlog -= to_others
   @charge += min(supply - to_others, @shortfall())
   for edit head in @heads { head.cool(time) }
+  @spare.cool(time)
 }
 
 pub spec fn Pack.is_ready(self) -> Bool {
@@ -142,6 +151,7 @@ pub fn Pack.fire(edit self) -> Flash {
   spec is_dark = every head in 0..head_count { result.outputs[head] == 0 }
 
   claim @mode == old @mode and @division == old @division and @backlog == old @backlog
+  claim @spare == old @spare
   claim if @mode is :matched { is_as_set or is_dark }
   claim if old @is_ready() { is_as_set }
   claim (result.verdict is :full) == (is_as_set and not is_dark)

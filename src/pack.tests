@@ -102,3 +102,53 @@ test "turning an overheated head off lets the others fire, but doesn't cool it" 
   pack.rest(1_000, 2_100)
   expect pack.fire().verdict == :held(:hot)
 }
+
+test "the spare fires at once in an overheated head's place, and at its level" {
+  var pack = overheated(each(Mode.all))
+  pack.swap(0)
+  expect pack.ready_in(2_100) == 0
+  expect pack.fire() == Flash { verdict: :full, outputs: [2_000_000, 100_000, 0, 0] }
+  expect pack.heads[0].heat == 2_000_000 and pack.spare.heat == 13_300_000
+}
+
+test "a head that's swapped back in while it's overheated has to finish cooling, at any place" {
+  var pack = overheated(:matched)
+  pack.swap(0)
+  pack.rest(72_999, 2_100)
+  pack.swap(each(0, 1))
+  expect pack.fire() == Flash { verdict: :held(:hot), outputs: [0; 4] }
+  expect pack.ready_in(2_100) == 1
+  pack.rest(1, 2_100)
+  expect pack.fire().verdict == :full
+}
+
+test "a head that has cooled enough as the spare goes back in ready, with the heat that's left" {
+  var pack = overheated(:matched)
+  pack.swap(0)
+  pack.rest(73_000, 2_100)
+  pack.swap(1)
+  expect pack.heads[1].heat == 6_000_000
+  expect pack.fire().verdict == :full
+}
+
+test "a spare that's warm, but never overheated, goes in ready" {
+  var pack = Pack()
+  _ = pack.set(:matched, divided([2_000_000, 0, 0, 0]))
+  for _ in 0..6 {
+    pack.rest(1_000, 2_000)
+    _ = pack.fire()
+  }
+
+  pack.rest(1_000, 2_000)
+  for _ in 0..2 { pack.swap(0) }
+  expect pack.heads[0].heat == 11_400_000
+  expect pack.fire().verdict == :full
+}
+
+test "an overheated head that's moved to a place that's off holds nothing up" {
+  var pack = overheated(:matched)
+  pack.swap(0)
+  pack.swap(3)
+  expect pack.heads[3].is_overheated
+  expect pack.fire().verdict == :full
+}
