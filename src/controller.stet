@@ -3,9 +3,9 @@
 must not panic
 
 import server/store
-import ./bank { Energy, head_count }
+import ./bank { Energy, HeadIndex, head_count }
 import ./division { Division }
-import ./pack { Backlog, Flash, Mode, Pack }
+import ./pack { Backlog, Flash, Mode, Pack, place_after_swap, spare_place }
 import ./quantities { Milliseconds, Watts }
 
 // A repeat of one of this many latest triggers gets its first answer again.
@@ -38,6 +38,9 @@ pub data Setup {
 // What came of a trigger.
 pub data Shot { number: Number, flash: Flash, ready_in: Milliseconds }
 
+// What came of swapping the spare into `place`.
+pub data Changeover { number: Number, place: HeadIndex, ready_in: Milliseconds }
+
 pub type Controller {
   // The pack is brought up to date only when a request needs it, so `pack_at` says how it is now.
   pub readonly pack: Pack = Pack(),
@@ -48,6 +51,8 @@ pub type Controller {
   pub readonly shots: List<Shot> = [],  // The oldest is first.
 
   pub readonly rig: RigId? = none,
+
+  pub readonly changeover: Changeover? = none,  // the latest
 }
   // Only triggers that have happened are remembered, and each has one answer.
   claim @shots.size <= remembered_shots
@@ -63,14 +68,9 @@ pub type Controller {
 
   claim every method { @last_trigger >= old @last_trigger }
 
-  // Only time cools a head, and only cooling ends its overheating.
+  // Only time cools a head, and only cooling ends its overheating, wherever it's put.
   claim every method {
-    every head in 0..head_count {
-      @pack.heads[head].heat >= (old @pack.heads[head]).heat_after(@updated_at - old @updated_at)
-        and if (old @pack.heads[head]).is_hot_after(@updated_at - old @updated_at) {
-          @pack.heads[head].is_overheated
-        }
-    }
+    every place in 0..=spare_place { @keeps_heat_of(old self, place) }
   }
 
 pub Controller is store.Row
@@ -78,6 +78,24 @@ pub Controller is store.Row
 pub fn Controller.new() -> Controller { Controller {} }
 
 pub fn Controller.last_setting(self) -> Int { @setup?.number else 0 }
+
+pub fn Controller.last_swap(self) -> Int { @changeover?.number else 0 }
+
+// Where the head that `was` had in `place` is, one request later. Only a new SWAP moves it.
+pub spec fn Controller.place_of(self, was: Controller, place: Int) -> Int {
+  if @changeover is some(latest) and latest.number > was.last_swap() {
+    place_after_swap(place, latest.place)
+  } else {
+    place
+  }
+}
+
+spec fn Controller.keeps_heat_of(self, was: Controller, place: Int) -> Bool {
+  time = @updated_at - was.updated_at
+  before = was.pack.head_in(place)
+  after = @pack.head_in(@place_of(was, place))
+  after.heat >= before.heat_after(time) and if before.is_hot_after(time) { after.is_overheated }
+}
 
 // All that its outlet has had to give since it was last brought up to date.
 pub spec fn Controller.supply(self, conditions: Conditions) -> Int {
@@ -98,6 +116,7 @@ pub fn Controller.pack_at(self, conditions: Conditions) -> Pack {
   claim if time == 0 { result == @pack }
   claim result.mode == @pack.mode and result.division == @pack.division
   claim every head in 0..head_count { result.heads[head].follows(@pack.heads[head], time, 0) }
+  claim result.spare.follows(@pack.spare, time, 0)
 
   var pack = @pack
   pack.rest(max(conditions.now - @updated_at, 0), conditions.outlet)
@@ -111,6 +130,7 @@ pub spec fn Controller.is_caught_up(self, was: Controller, conditions: Condition
     and @setup == was.setup
     and @last_trigger == was.last_trigger
     and @shots == was.shots
+    and @changeover == was.changeover
     and @rig == was.rig
 }
 
@@ -134,12 +154,14 @@ pub spec fn Controller.follows(
     and every head in 0..head_count {
       @pack.heads[head].follows(was.pack.heads[head], time, light[head])
     }
+    and @pack.spare.follows(was.pack.spare, time, 0)
     and @pack.mode == was.pack.mode
     and @pack.division == was.pack.division
     and @updated_at == was.updated_at + time
     and @setup == was.setup
     and @last_trigger == was.last_trigger
     and @shots == was.shots
+    and @changeover == was.changeover
 }
 
 pub spec fn Controller.is_rested(self, was: Controller, conditions: Conditions) -> Bool {
@@ -302,6 +324,25 @@ pub fn Controller.trigger(edit self, number: Number, conditions: Conditions) -> 
   if @shots.size >= remembered_shots { _ = @shots.remove(0) }
   @shots.push(shot)
   :fresh(shot)
+}
+
+// SWAPs are numbered apart too. A copy of one would put back the head that it took out.
+pub fn Controller.swap(
+  edit self,
+  number: Number,
+  place: HeadIndex,
+  conditions: Conditions,
+) -> Handled<Changeover> {
+  if @changeover is some(latest) and number <= latest.number {
+    is_repeat = number == latest.number and place == latest.place
+    return if is_repeat { :repeated(latest) } else { :stale }
+  }
+
+  @catch_up(conditions)
+  @pack.swap(place)
+  changeover = Changeover { number, place, ready_in: @pack.ready_in(conditions.outlet) }
+  @changeover = changeover
+  :fresh(changeover)
 }
 
 // Fires for the pack's rig, which has its own numbers and answers.

@@ -81,6 +81,21 @@ test "a request with an earlier time doesn't make any time count twice" {
   expect controller.pack_at(at(1_100)).charge == 100_000
 }
 
+test "only the latest SWAP can be repeated, with the same head, and it doesn't swap back" {
+  var controller = Controller()
+  _ = controller.set(9, :matched, one_head(500_000), at(0))
+  _ = controller.trigger(9, at(500))
+  _ = controller.swap(2, 3, at(500))
+  :fresh(first) = controller.swap(5, 0, at(600)) else panic("SWAPs have numbers of their own")
+  expect first.ready_in == 400 and controller.pack.spare.heat == 490_000
+
+  swapped = copy controller
+  expect controller.swap(5, 0, at(700)) == :repeated(first)
+  expect controller.swap(5, 1, at(700)) == :stale
+  expect controller.swap(each(2, 4), each(0, 3), at(700)) == :stale
+  expect controller == swapped
+}
+
 // ## A day's shoot, beside a plain model
 // The model follows README.md a millisecond at a time, and shares no code with the packs.
 
@@ -100,6 +115,7 @@ type Step =
   | burst(Pause)  // enough frames to overheat a head
   | next_class    // a rest of 40 s
   | repeat(u8)
+  | swap(HeadIndex)
 
 const model_watts = 2_500
 
@@ -107,13 +123,15 @@ type Model {
   is_matched: Bool = true,
   levels: [Energy; 4] = [0; 4],
   charge: Int = 0,
-  heat: [Int; 4] = [0; 4],
-  is_hot: [Bool; 4] = [false; 4],
+
+  // The fifth is the spare.
+  heat: [Int; 5] = [0; 5],
+  is_hot: [Bool; 5] = [false; 5],
 }
 
 fn Model.tick(edit self) {
   @charge = min(@charge + model_watts, @levels.sum())
-  for head in 0..4 {
+  for head in 0..5 {
     @heat[head] = max(@heat[head] - 100, 0)
     if @heat[head] <= 6_000_000 { @is_hot[head] = false }
   }
@@ -189,11 +207,16 @@ fn Shoot.step(edit self, step: Step) {
       expect @controller.trigger(first.number, @conditions())
         == if back < 32 { :repeated(first) } else { :stale }
     }
+    :swap(place) => {
+      expect @controller.swap(@controller.last_swap() + 1, place, @conditions()) is :fresh(_)
+      @model.heat.swap(place, 4)
+      @model.is_hot.swap(place, 4)
+    }
   }
 
   pack = @controller.pack_at(@conditions())
   expect pack.charge == @model.charge
-  for index, head in pack.heads {
+  for index, head in pack.heads[..] + [pack.spare] {
     expect head.heat == @model.heat[index] and head.is_overheated == @model.is_hot[index]
   }
 }
@@ -224,5 +247,21 @@ test "a long, quick shoot agrees with the model, and meets each kind of frame" {
   ]
   for verdict in verdicts {
     expect shoot.shots.any(shot => shot.flash.verdict == verdict)
+  }
+}
+
+test "two heads that take turns until both are overheated agree with the model" {
+  var shoot = Shoot {}
+  shoot.step(:set(each(Mode.all), :group))
+  for _ in 0..2 {
+    shoot.step(:burst(0))
+    shoot.step(:swap(0))
+  }
+
+  expect shoot.model.is_hot == [true, false, false, false, true]
+  for place in 0..4 {
+    shoot.step(:swap(place))
+    shoot.step(:burst(0))
+    shoot.step(:next_class)
   }
 }

@@ -66,6 +66,18 @@ pub fn Pack.set(edit self, mode: Mode, division: Division) -> Energy {
   dumped
 }
 
+// Claims follow a head from place to place. They count the spare's as one more, after the four.
+pub const spare_place = head_count
+
+pub spec fn Pack.head_in(self, place: Int) -> Head {
+  if 0 <= place < head_count { @heads[place] } else { @spare }
+}
+
+// Where the head that was in `place` is, after a swap at `swapped`.
+pub spec fn place_after_swap(place: Int, swapped: HeadIndex) -> Int {
+  if place == swapped { spare_place } else if place == spare_place { swapped } else { place }
+}
+
 // Exchanges the spare with the head in this place. A level belongs to the place, and heat to the
 // head, so a spare that's still overheated has to finish cooling before it fires.
 pub fn Pack.swap(edit self, place: HeadIndex) { swap(edit @heads[place], edit @spare) }
