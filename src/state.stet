@@ -3,11 +3,13 @@ part proofs/seating
 
 import server/saved_state
 import server/store
-import ./bank { Energy, head_count }
+import ./bank { Energy, HeadIndex, head_count }
 import ./controller {
-  Conditions, Controller, Handled, Number, PackId, RigId, Setup, Shot, pack_count, rig_count,
+  Changeover, Conditions, Controller, Handled, Number, PackId, RigId, Setup, Shot, pack_count,
+  rig_count,
 }
 import ./division { Division }
+import ./head { Head }
 import ./lineup { Lineup, is_next, seat }
 import ./pack { Mode }
 import ./quantities { Milliseconds, Watts }
@@ -40,6 +42,10 @@ pub State is saved_state.Stored {
     kept_settings =
       tx.keeps_rule("a SET's number can't be used again", all_packs(before, after, keeps_settings))
     proved require kept_settings
+
+    kept_swaps =
+      tx.keeps_rule("a SWAP's number can't be used again", all_packs(before, after, keeps_swaps))
+    proved require kept_swaps
 
     kept_time = tx.keeps_rule("a pack's time can't go back", all_packs(before, after, keeps_time))
     proved require kept_time
@@ -96,21 +102,32 @@ fn keeps_settings(was: Controller, now: Controller) -> Bool {
       and now.pack.division == was.pack.division)
 }
 
+fn keeps_swaps(was: Controller, now: Controller) -> Bool {
+  now.last_swap() > was.last_swap() or now.changeover == was.changeover
+}
+
 fn keeps_time(was: Controller, now: Controller) -> Bool { now.updated_at >= was.updated_at }
 
 fn keeps_answers(was: Controller, now: Controller) -> Bool {
   now.shots.all(shot => shot.number > was.last_trigger or was.shots.has(shot))
 }
 
-// This has its own copy of README.md's figures, so it doesn't share a slip with the heads.
+// Each head is looked for in its old place, unless a SWAP with a new number has moved it.
 fn keeps_heat(was: Controller, now: Controller) -> Bool {
-  cooling = 100 * (now.updated_at - was.updated_at)
-  every index, head in was.pack.heads {
-    now.pack.heads[index].heat >= head.heat - cooling
-      and (now.pack.heads[index].is_overheated
-        or not head.is_overheated
-        or head.heat - cooling <= 6_000_000)
+  var heads = now.pack.heads, spare = now.pack.spare
+  if now.changeover is some(latest) and latest.number > was.last_swap() {
+    swap(edit heads[latest.place], edit spare)
   }
+
+  time = now.updated_at - was.updated_at
+  head_keeps_heat(was.pack.spare, spare, time)
+    and every index, head in was.pack.heads { head_keeps_heat(head, heads[index], time) }
+}
+
+// This has its own copy of README.md's figures, so it doesn't share a slip with the heads.
+fn head_keeps_heat(was: Head, now: Head, time: Int) -> Bool {
+  left = was.heat - 100 * time
+  now.heat >= left and (now.is_overheated or not was.is_overheated or left <= 6_000_000)
 }
 
 // A pack gets nothing until those ahead of it have had their turns.
@@ -192,7 +209,7 @@ fn State.put_members(edit self, lineup: Lineup, members: [Controller]) {
   }
 }
 
-// Saves a pack that was set or fired. If it shares an outlet, that changes the others' turns.
+// Saves a pack after a request of its own. If it shares an outlet, the others' turns may change.
 fn State.put_changed(edit self, id: PackId, controller: Controller, now: Milliseconds) {
   proved require controller.updated_at >= now
   spec conditions = (old self).conditions(now)
@@ -309,6 +326,19 @@ pub fn State.trigger(edit self, id: PackId, number: Number, now: Milliseconds) -
 
   var controller = @controller(id)
   handled = controller.trigger(number, @conditions(now))
+  if handled is :fresh(_) { @put_changed(id, controller, now) }
+  handled
+}
+
+pub fn State.swap(
+  edit self,
+  id: PackId,
+  number: Number,
+  place: HeadIndex,
+  now: Milliseconds,
+) -> Handled<Changeover> {
+  var controller = @controller(id)
+  handled = controller.swap(number, place, @conditions(now))
   if handled is :fresh(_) { @put_changed(id, controller, now) }
   handled
 }

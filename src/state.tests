@@ -22,6 +22,12 @@ fn Controller.then_set(
   next
 }
 
+fn Controller.then_swap(self, number: Number, place: HeadIndex) -> Controller {
+  var next = copy self
+  _ = next.swap(number, place, at(@updated_at))
+  next
+}
+
 // Returns the rule that refuses this edit, when pack 1 starts out as `was`.
 fn refusal(was: Controller, make_edit: fn(edit State)) -> Text? {
   var before = State { outlet: 1_000 }
@@ -59,6 +65,16 @@ test "no change may forget a SET, or put other settings under its number" {
   expect refusal(was, state => state.packs.remove(1)) == rule
 }
 
+test "no change may forget a SWAP, or put another head under its number" {
+  was = Controller().then_swap(5, 0)
+  rule = "a SWAP's number can't be used again"
+  expect refusal_to_replace(was, was.then_swap(6, 1)) is none
+  expect refusal_to_replace(was, was.then_fire(1)) is none
+  expect refusal_to_replace(was, Controller().then_swap(4, 0)) == rule
+  expect refusal_to_replace(was, Controller().then_swap(5, 1)) == rule
+  expect refusal(was, state => state.packs.remove(1)) == rule
+}
+
 test "no change may turn a pack's time back" {
   was = Controller().then_fire(1, now: 500)
   expect refusal_to_replace(was, was.then_fire(2, now: each(499, 500, 501))) is none
@@ -92,6 +108,24 @@ test "no change may cool a head faster than time does" {
   }
 
   expect refusal_to_replace(hot, warm) == rule
+}
+
+test "no change may lose a swapped head's heat, or move it without a new SWAP" {
+  ready = Controller().then_set(1)
+  warm = ready.then_fire(1, now: 2_000)
+  was = warm.then_swap(5, 0)
+  rule = "only time cools a head"
+  expect refusal_to_replace(warm, was) is none
+  expect refusal_to_replace(was, was.then_swap(6, each(0, 3))) is none
+
+  // The warm head isn't where the latest SWAP would have put it.
+  expect refusal_to_replace(warm, warm.then_swap(4, 0).then_swap(5, 1)) == rule
+  expect refusal_to_replace(was, was.then_swap(6, 0).then_swap(7, 1)) == rule
+
+  // This has the same SWAP as `was`, but the warm head is back in its first place.
+  swapped_twice = warm.then_swap(4, 0).then_swap(5, 0)
+  expect swapped_twice.changeover == was.changeover
+  expect refusal_to_replace(was, swapped_twice) == rule
 }
 
 test "no change may charge a pack faster than the outlet that it was on" {
@@ -161,6 +195,14 @@ test "an earlier pack that's turned off gives the outlet up" {
   var state = rigged()
   _ = state.set(1, 2, :matched, Division.all_off(), 500)
   expect state.joules(600) == [0, 100]
+}
+
+test "a pack keeps its turn through a SWAP, and a restart goes on from then" {
+  var state = rigged()
+  id: PackId = each(1, 2)
+  expect state.swap(id, 1, 0, 500) is :fresh(changeover) and changeover.ready_in == 2_000 * id - 500
+  expect state.latest_update() == 500
+  expect state.joules(2_500) == [2_000, 500]
 }
 
 test "a pack that leaves a rig has its own outlet from then on" {
@@ -283,6 +325,7 @@ type Pause = Int where 0 <= it <= 1_500
 type Step =
   | set(Which, Mode, Look)
   | fire(Which)
+  | swap(Which, HeadIndex)
   | rig(Team, Bool, List<Which>)
   | shoot(Team)
   | burst(Team)  // enough frames to overheat a head
@@ -296,8 +339,10 @@ type PlainPack {
   is_matched: Bool = true,
   levels: [Energy; 4] = [0; 4],
   charge: Int = 0,
-  heat: [Int; 4] = [0; 4],
-  is_hot: [Bool; 4] = [false; 4],
+
+  // The fifth is the spare.
+  heat: [Int; 5] = [0; 5],
+  is_hot: [Bool; 5] = [false; 5],
 }
 
 fn PlainPack.is_blocked(self) -> Bool {
@@ -308,7 +353,7 @@ fn PlainPack.is_ready(self) -> Bool { @charge == @levels.sum() and not @is_block
 
 // Returns what it took of this supply.
 fn PlainPack.tick(edit self, supply: Int) -> Int {
-  for head in 0..4 {
+  for head in 0..5 {
     @heat[head] = max(@heat[head] - 100, 0)
     if @heat[head] <= 6_000_000 { @is_hot[head] = false }
   }
@@ -441,6 +486,14 @@ fn Hall.fire(edit self, which: Which) {
   @note_change()
 }
 
+fn Hall.swap(edit self, which: Which, place: HeadIndex) {
+  @model.packs[which].heat.swap(place, 4)
+  @model.packs[which].is_hot.swap(place, 4)
+  expect @state.swap(which + 1, @number, place, @now) is :fresh(changeover)
+    and changeover.ready_in == @model.waits()[which]
+  @note_change()
+}
+
 fn Hall.rig(edit self, team: Team, is_shared: Bool, wanted: [Which]) {
   packs = Set.of(wanted).keys()
   lineup = Lineup {
@@ -471,6 +524,7 @@ fn Hall.step(edit self, step: Step) {
   match step {
     :set(which, mode, look) => @set(which, mode, look)
     :fire(which) => @fire(which)
+    :swap(which, place) => @swap(which, place)
     :rig(team, is_shared, packs) => @rig(team, is_shared, packs)
     :shoot(team) => @shoot(team)
     :burst(team) => for _ in 0..7 {
@@ -498,6 +552,7 @@ fn Hall.step(edit self, step: Step) {
     expect controller.rig == @model.team_of(which).map(team => team + 1)
     expect pack.charge == plain.charge and pack.ready_in(@state.outlet) == waits[which]
     expect every head in 0..4 { pack.heads[head].heat == plain.heat[head] }
+    expect pack.spare.heat == plain.heat[4]
   }
 }
 
@@ -546,4 +601,23 @@ test "a long shoot agrees with the model, and meets each verdict" {
   for verdict in verdicts {
     expect hall.volleys.any(volleys => volleys.any(volley => volley.light.verdict == verdict))
   }
+}
+
+test "a rig whose hot head is swapped out, and back in too soon, agrees with the model" {
+  var hall = set_up_hall()
+  steps: List<Step> = [
+    :burst(0),
+    :swap(1, 0),
+    :wait(1_100),
+    :shoot(0),
+    :wait(100),
+    :swap(0, 2),
+    :restart(:weak),
+    :swap(1, 1),
+    :wait(1_500),
+    :shoot(0),
+  ]
+  for step in steps { hall.step(step) }
+
+  expect hall.volleys[0].last_items(2).map(volley => volley.light.verdict) == [:full, :held(:hot)]
 }
