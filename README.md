@@ -1,7 +1,7 @@
 # Portrait studio flash packs
-A UDP server that simulates 1,000 studio flash packs, each with four heads. Capture software sends
-power levels and numbered triggers, and gets back what each head really put out. Several packs can
-be fired as one rig, on one wall outlet if need be.
+A UDP server that simulates 1,000 studio flash packs, each with four heads and a spare. Capture
+software sends power levels and numbered triggers, and gets back what each head really put out.
+Several packs can be fired as one rig, on one wall outlet if need be.
 
     stet build
     tmp/main --port 7400
@@ -29,12 +29,15 @@ Then, in another bash:
   that's there, and turning down dumps the surplus at once.
 - **A head** is heated by all that it puts out, and cools at 100 W. It overheats at 12,000 J, and then
   can't fire until it's down to 6,000 J.
+- **The spare** is a fifth head, cold at first, that can be swapped with any of the four. It fires at that
+  place's set level, and the head that comes out becomes the spare. Each head takes its heat with it, and
+  the spare cools like the others. One that goes back in while it's overheated still has to finish cooling.
 - **In `matched` mode,** all heads fire at their set levels or none does. **In `free` mode,** the heads
   that aren't overheated fire with whatever charge there is, in their set ratios.
 
 ## A rig
 - **A rig** is up to eight packs, in order, and a pack can be in only one. There are 1,000, which start
-  empty. A pack in a rig still takes SET, and FIRE fires it alone, in its own mode.
+  empty. A pack in a rig still takes SET and SWAP, and FIRE fires it alone, in its own mode.
 - **On a SHOOT,** its packs all fire at their set levels or none does, even one in free mode. A pack with
   every head off holds nothing up.
 - **A `shared` outlet** gives its whole limit to the first pack in the list that's short of charge, and
@@ -50,6 +53,7 @@ Energy is in joules (watt-seconds), with up to three decimals, and a list has a 
 |-|-|
 | `SET PACK N MODE LEVELS` | `OK SET PACK N out=LIST dumped=J ready_ms=T` |
 | `FIRE PACK N` | `OK FIRE PACK N VERDICT out=LIST ready_ms=T` |
+| `SWAP PACK N HEAD` | `OK SWAP PACK N ready_ms=T` |
 | `STATUS PACK` | `OK STATUS PACK last_set=N last_fire=N mode=MODE out=LIST feeds=WIRING charge=J heat=LIST cool_ms=LIST ready_ms=T` |
 | `RIG R N OUTLET PACKS` or `RIG R N none` | `OK RIG R N ready_ms=T` |
 | `SHOOT R N` | `OK SHOOT R N VERDICT out=LISTS ready_ms=T` |
@@ -60,20 +64,24 @@ Energy is in joules (watt-seconds), with up to three decimals, and a list has a 
 - **FIRE**'s `out` is what the heads gave. The verdict is `full`, `weak:WHY` if there was less light than
   was set, or `held:WHY` if there was none. WHY is `off` if every level is 0, `hot` if a head that's on
   is overheated, and otherwise `charging`.
+- **SWAP** puts the spare in the place of head HEAD, 1 to 4. It takes no time, and leaves the pack's
+  settings, its charge and its turn at a shared outlet as they were.
 - **`ready_ms`** is how long until the pack, or every pack in the rig, can give its set levels, so it
   says when to retake a frame.
 - **STATUS**'s `feeds` has a character for each capacitor, from the largest: its head (1 to 4), or `-`.
-  `cool_ms` is how long each overheated head still needs. If the pack is in a rig, it ends with ` rig=R`.
+  `cool_ms` is how long each overheated head still needs. Once the pack has had a SWAP,
+  ` last_swap=N spare_heat=J` follows `ready_ms`. If the pack is in a rig, the reply ends with ` rig=R`.
 - **RIG** replaces what the rig was, and `none` empties it. OUTLET is `shared` or `separate`, and PACKS is
   one to eight different packs, joined by commas. They keep their settings, charge and heat.
 - **SHOOT**'s verdict is `full` or `held:WHY`, where WHY is as for FIRE, but of all the rig's heads. LISTS
   has each pack's outputs, in the rig's order, joined by `;`, or `-` for an empty rig.
 - **RIGSTATUS** shows an empty rig as `outlet=none packs=-`.
 
-**N** is from 1 to 2^63 − 1, and has to rise, though it may skip. Each pack counts SET and FIRE
+**N** is from 1 to 2^63 − 1, and has to rise, though it may skip. Each pack counts SET, FIRE and SWAP
 separately. Start above the numbers that STATUS gives, and wait for a pack's reply before sending it
-the next request. If no reply comes, send the same request again. A repeat of the latest SET, or of
-one of the latest 32 triggers, gets its first reply with ` repeat` at the end. A retake needs a new N.
+the next request. If no reply comes, send the same request again. A repeat of the latest SET, of the
+latest SWAP with the same head, or of one of the latest 32 triggers, gets its first reply with ` repeat`
+at the end. A retake needs a new N.
 Each rig counts RIG like SET and SHOOT like FIRE, apart from its packs' numbers. It keeps its numbers and
 replies when it's changed or emptied.
 

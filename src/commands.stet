@@ -1,7 +1,7 @@
 // Carries out a request. A change is answered only once it's on disk.
 import server/rules
 import server/saved_state
-import ./controller { Handled, Setup, Shot }
+import ./controller { Changeover, Handled, Setup, Shot }
 import ./division { Division }
 import ./replies
 import ./requests
@@ -19,6 +19,10 @@ pub fn respond(studio: Studio, datagram: [u8]) -> Text? {
 
   claim before replies.setup(setup) {
     any save<Setup>(_) returned saved { saved == :fresh(setup) or saved == :repeated(setup) }
+  }
+
+  claim before replies.changeover(answer) {
+    any save<Changeover>(_) returned saved { saved == :fresh(answer) or saved == :repeated(answer) }
   }
 
   claim before replies.arrangement(answer) {
@@ -39,6 +43,11 @@ pub fn respond(studio: Studio, datagram: [u8]) -> Text? {
 
   claim before State.set(_, id, number, mode, division, now) {
     any requests.parse(_) returned request { request == :set(id, number, mode, division.levels) }
+      and any Studio.now(_) returned time { time == now }
+  }
+
+  claim before State.swap(_, id, number, place, now) {
+    any requests.parse(_) returned request { request == :swap(id, number, place) }
       and any Studio.now(_) returned time { time == now }
   }
 
@@ -67,6 +76,11 @@ pub fn respond(studio: Studio, datagram: [u8]) -> Text? {
     }
     :fire(id, number) =>
       reply("FIRE {id} {number}", replies.shot, state => state.trigger(id, number, studio.now()))
+    :swap(id, number, place) => reply(
+      "SWAP {id} {number}",
+      replies.changeover,
+      state => state.swap(id, number, place, studio.now()),
+    )
     :status(id) => {
       state = database.state()
       "OK STATUS {id} {replies.status(state.controller(id), state.conditions(studio.now()))}"

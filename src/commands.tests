@@ -87,7 +87,75 @@ fn overheat_a_head(studio: Studio) {
   expect studio.ask("SHOOT 3 8") == last_frame
 }
 
-test "a day with three rigs goes as the owner wrote it out" {
+const bright = "2400,100,0,0"
+
+fn swap_out_a_hot_head(studio: Studio) {
+  expect studio.ask("SET 11 1 matched {bright}").starts_with("OK")
+  for number in 1..=6 {
+    pass(2s)
+    ready_ms = if number == 6 { 74_000 } else { 1_667 }
+    expect studio.ask("FIRE 11 {number}")
+      == "OK FIRE 11 {number} full out={bright} ready_ms={ready_ms}"
+  }
+
+  pass(500ms)
+  expect studio.ask("SWAP 11 1 1") == "OK SWAP 11 1 ready_ms=1167"
+  expect studio.ask("STATUS 11").ends_with(
+    " charge=750 heat=0,50,0,0 cool_ms=0,0,0,0 ready_ms=1167 last_swap=1 spare_heat=13350"
+  )
+  pass(1_167ms)
+  expect studio.ask("FIRE 11 7") == "OK FIRE 11 7 full out={bright} ready_ms=1667"
+}
+
+fn repeat_the_swap(studio: Studio) {
+  expect studio.ask("SWAP 11 1 1") == "OK SWAP 11 1 ready_ms=1167 repeat"
+  expect studio.ask("SWAP 11 1 2") == "ERR SWAP 11 1 stale"
+  status = studio.ask("STATUS 11")
+  expect status.contains(" last_set=1 last_fire=7 ")
+  expect status.ends_with(
+    " charge=0 heat=2400,100,0,0 cool_ms=0,0,0,0 ready_ms=1667 last_swap=1 spare_heat=13233.3"
+  )
+}
+
+fn swap_the_head_back_in(studio: Studio) {
+  pass(100s)
+  expect studio.ask("SWAP 11 5 1") == "OK SWAP 11 5 ready_ms=0"
+  expect studio.ask("STATUS 11")
+    .ends_with(" charge=2500 heat=3233.3,0,0,0 cool_ms=0,0,0,0 ready_ms=0 last_swap=5 spare_heat=0")
+  expect studio.ask("SWAP 11 1 1") == "ERR SWAP 11 1 stale"
+  expect studio.ask("FIRE 11 8") == "OK FIRE 11 8 full out={bright} ready_ms=1667"
+}
+
+fn swap_before_any_settings(studio: Studio) {
+  for request in ["SWAP 14 1 0", "SWAP 14 1 5", "SWAP 14 1", "SWAP 14 0 1", "SWAP 1001 1 1"] {
+    expect studio.ask(request) == "ERR malformed"
+  }
+
+  expect studio.ask("SWAP 14 1 4") == "OK SWAP 14 1 ready_ms=0"
+  status = studio.ask("STATUS 14")
+  expect status.contains(" last_set=0 last_fire=0 ")
+  expect status.ends_with(" ready_ms=0 last_swap=1 spare_heat=0")
+  expect studio.ask("STATUS 15").ends_with(" ready_ms=0")
+}
+
+fn swap_in_a_rig(studio: Studio) {
+  expect studio.ask("SET 12 1 matched 800,400,200,100").starts_with("OK")
+  expect studio.ask("SET 13 1 free 2400,0,0,0").starts_with("OK")
+  expect studio.ask("RIG 4 1 shared 12,13").starts_with("OK")
+  light = "full out=800,400,200,100;2400,0,0,0"
+  for number in 1..=6 {
+    pass(2_600ms)
+    ready_ms = if number == 6 { 71_000 } else { 2_600 }
+    expect studio.ask("SHOOT 4 {number}") == "OK SHOOT 4 {number} {light} ready_ms={ready_ms}"
+  }
+
+  pass(1_200ms)
+  expect studio.ask("SWAP 13 1 1") == "OK SWAP 13 1 ready_ms=1400"
+  pass(1_400ms)
+  expect studio.ask("SHOOT 4 7") == "OK SHOOT 4 7 {light} ready_ms=2600"
+}
+
+test "a day with rigs and spare heads goes as the owner wrote it out" {
   sim.set_max_delay(0ms)  // Time passes only where a case says so.
   with saved_state.Store = database.open_in("data") {
     database.change(rules.no_caller(), (state, _) => state.plug_in(1_500))
@@ -106,5 +174,45 @@ test "a day with three rigs goes as the owner wrote it out" {
     expect studio.ask("SHOOT 3 8") == "{last_frame} repeat"
     expect studio.ask("RIGSTATUS 3")
       == "OK RIGSTATUS 3 last_rig=1 last_shoot=8 outlet=shared packs=5,6,7 ready_ms=400"
+
+    swap_out_a_hot_head(studio)
+    repeat_the_swap(studio)
+    swap_the_head_back_in(studio)
+    swap_before_any_settings(studio)
+    swap_in_a_rig(studio)
+  }
+
+  Disk.restart(0)
+  with saved_state.Store = database.open_in("data") {
+    studio = Studio.resume(database.state().latest_update())
+    expect studio.ask("SWAP 13 1 1") == "OK SWAP 13 1 ready_ms=1400 repeat"
+    expect studio.ask("STATUS 13").ends_with(
+      " charge=0 heat=2400,0,0,0 cool_ms=0,0,0,0 ready_ms=2600 last_swap=1 spare_heat=12840 rig=4"
+    )
+  }
+}
+
+test "a spare that's still overheated goes in, and its wait is reported and kept" {
+  sim.set_max_delay(0ms)
+  with saved_state.Store = database.open_in("data") {
+    database.change(rules.no_caller(), (state, _) => state.plug_in(1_500))
+    studio = Studio.resume(0)
+    swap_out_a_hot_head(studio)
+
+    // By then it's under 12,000 J, so its heat alone doesn't show that it has to cool.
+    pass(20s)
+    expect studio.ask("SWAP 11 2 2") == "OK SWAP 11 2 ready_ms=52333"
+  }
+
+  Disk.restart(0)
+  with saved_state.Store = database.open_in("data") {
+    studio = Studio.resume(database.state().latest_update())
+    expect studio.ask("STATUS 11").ends_with(
+      " heat=400,11233.3,0,0 cool_ms=0,52333,0,0 ready_ms=52333 last_swap=2 spare_heat=0"
+    )
+    pass(52_332ms)
+    expect studio.ask("FIRE 11 8") == "OK FIRE 11 8 held:hot out=0,0,0,0 ready_ms=1"
+    pass(1ms)
+    expect studio.ask("FIRE 11 9") == "OK FIRE 11 9 full out={bright} ready_ms=1667"
   }
 }

@@ -1,6 +1,6 @@
 // The details that follow a reply's heading.
 import ./bank { Energy, Wiring }
-import ./controller { Conditions, Controller, Setup, Shot }
+import ./controller { Changeover, Conditions, Controller, Setup, Shot }
 import ./lineup
 import ./pack { Verdict }
 import ./quantities { Joules }
@@ -13,6 +13,8 @@ pub fn setup(setup: Setup) -> Text {
 pub fn shot(shot: Shot) -> Text {
   "{verdict(shot.flash.verdict)} out={for_each_head(shot.flash.outputs)} ready_ms={shot.ready_in}"
 }
+
+pub fn changeover(changeover: Changeover) -> Text { "ready_ms={changeover.ready_in}" }
 
 pub fn status(controller: Controller, conditions: Conditions) -> Text {
   pack = controller.pack_at(conditions)
@@ -27,6 +29,10 @@ pub fn status(controller: Controller, conditions: Conditions) -> Text {
     "cool_ms={pack.heads.map(head => "{head.ready_in()}").join(",")}",
     "ready_ms={pack.ready_in(conditions.outlet)}",
   ]
+  if controller.changeover is some(latest) {
+    fields.push("last_swap={latest.number} spare_heat={joules(pack.spare.heat)}")
+  }
+
   if controller.rig is some(rig) { fields.push("rig={rig}") }
   fields.join(" ")
 }

@@ -1,7 +1,7 @@
 // Reads a datagram as a request.
 must not panic
 
-import ./bank { Energy }
+import ./bank { Energy, HeadIndex }
 import ./controller { Number, PackId, RigId }
 import ./division { Levels }
 import ./lineup { Lineup, Sharing, can_be_rigged }
@@ -11,6 +11,7 @@ import ./quantities { Joules }
 pub type Request =
   | set(id: PackId, number: Number, mode: Mode, levels: Levels)
   | fire(id: PackId, number: Number)
+  | swap(id: PackId, number: Number, place: HeadIndex)
   | status(id: PackId)
   | rig(id: RigId, number: Number, lineup: Lineup)
   | shoot(id: RigId, number: Number)
@@ -26,13 +27,14 @@ pub fn parse(datagram: [u8]) -> Request fails Unreadable {
     ["SET", id, number, mode, levels] =>
       :set(parse_id(id), parse_number(number), parse_mode(mode), parse_levels(levels))
     ["FIRE", id, number] => :fire(parse_id(id), parse_number(number))
+    ["SWAP", id, number, head] => :swap(parse_id(id), parse_number(number), parse_head(head))
     ["STATUS", id] => :status(parse_id(id))
     ["RIG", id, number, "none"] => :rig(parse_rig_id(id), parse_number(number), Lineup {})
     ["RIG", id, number, sharing, packs] =>
       :rig(parse_rig_id(id), parse_number(number), parse_lineup(sharing, packs))
     ["SHOOT", id, number] => :shoot(parse_rig_id(id), parse_number(number))
     ["RIGSTATUS", id] => :rig_status(parse_rig_id(id))
-    ["SET" | "FIRE" | "STATUS" | "RIG" | "SHOOT" | "RIGSTATUS", ..] => fail :malformed
+    ["SET" | "FIRE" | "SWAP" | "STATUS" | "RIG" | "SHOOT" | "RIGSTATUS", ..] => fail :malformed
     else => fail :foreign
   }
 }
@@ -47,6 +49,11 @@ fn parse_rig_id(word: Str) -> RigId fails Unreadable {
 
 fn parse_number(word: Str) -> Number fails Unreadable {
   Number.of(word.parse_digits(10) else fail :malformed) else fail :malformed
+}
+
+// Clients count heads from 1.
+fn parse_head(word: Str) -> HeadIndex fails Unreadable {
+  HeadIndex.of(parse_number(word) - 1) else fail :malformed
 }
 
 fn parse_mode(word: Str) -> Mode fails Unreadable { Mode.from_name(word) else fail :malformed }

@@ -25,6 +25,16 @@ test "a command with a wrong argument is malformed" {
     "FIRE 1 0",
     "FIRE 1 -1",
     "FIRE 1 9223372036854775808",
+    "SWAP",
+    "SWAP 1 1",
+    "SWAP 1 1 0",
+    "SWAP 1 1 5",
+    "SWAP 1 1 -1",
+    "SWAP 1 1 1,2",
+    "SWAP 1 1 1 1",
+    "SWAP 1 0 1",
+    "SWAP 0 1 1",
+    "SWAP 1001 1 1",
     "RIG",
     "RIG 1 1",
     "RIG 0 1 none",
@@ -71,10 +81,12 @@ test "a request is read as exactly what was written" (
   number: Number,
   mode: Mode,
   levels: Levels,
+  place: HeadIndex,
 ) {
   written = levels.map(level => "{level / 1_000}.{(level % 1_000).zero_pad(3)}").join(",")
   expect parse("SET {id} {number} {mode.name} {written}") == :set(id, number, mode, levels)
   expect parse("FIRE {id} {number}") == :fire(id, number)
+  expect parse("SWAP {id} {number} {place + 1}") == :swap(id, number, place)
   expect parse("STATUS {id}") == :status(id)
 }
 
