@@ -4,6 +4,7 @@ import server/scenarios {
   checkpoint, kill, move_clock, power_loss, send_sigterm, set_disk_fault, start, udp_connect_to,
   wait, write_bytes,
 }
+import ./bank
 
 with scenarios
 
@@ -544,10 +545,104 @@ test "while the disk is full no rig fires or changes, but repeats and the status
   })
 }
 
+// ## Spare heads
+
+const first_swap = "OK SWAP 1 1 ready_ms=0"
+
+// Pack 1 is charged, and its first head is the only one that's warm.
+fn with_warm_head(scenario: fn()) {
+  with_server(() => {
+    expect send("SET 1 1 matched 2400,0,0,0").starts_with("OK")
+    wait(1_600ms)
+    expect send("FIRE 1 1").contains(" full ")
+    wait(1_600ms)
+    _ = send("FIRE 9 1")  // This saves the time, so that a restart can't lose pack 1's charge.
+    scenario()
+  })
+}
+
+// Whether pack 1's warm head is the spare. If it isn't, it has to be in one of the four places.
+fn is_warm_head_out() -> Bool {
+  status = send("STATUS 1", "desk")
+  is_out = status.contains(" spare_heat=") and not status.ends_with(" spare_heat=0")
+  expect status.contains(" charge=2400 ") and status.contains(" heat=0,0,0,0 ") == is_out
+  is_out
+}
+
+test "copies of a SWAP that arrive together swap once" {
+  with_warm_head(() => {
+    replies = simulate(only: [], () => tasks.map_index(2, i => send("SWAP 1 1 1", "crew-{i}")))
+    expect replies.sorted() == [first_swap, "{first_swap} repeat"]
+    expect is_warm_head_out()
+  })
+}
+
+test "of two SWAPs with one number and different heads, one is made" {
+  with_warm_head(() => {
+    replies =
+      simulate(only: [], () => tasks.map([1, 2], head => send("SWAP 1 1 {head}", "crew-{head}")))
+    expect replies.sorted() == ["ERR SWAP 1 1 stale", first_swap]
+    expect is_warm_head_out() == (replies[0] == first_swap)
+  })
+}
+
+test "a SHOOT that races a SWAP is lit as ever, and heats the head that was in place" {
+  with_charged_rig(() => {
+    (shot, swapped) = simulate(only: [], () => {
+      tasks.all(() => send("SHOOT 1 1"), () => send("SWAP 1 1 1", "crew"))
+    })
+
+    expect shot == full_volley and swapped.starts_with("OK SWAP 1 1 ")
+    status = send("STATUS 1")
+    was_swap_first = swapped == first_swap
+    expect status.ends_with(" spare_heat=0 rig=1") == was_swap_first
+    expect status.contains(" heat=0,") == not was_swap_first
+  })
+}
+
+test "whatever fails, a SWAP that's sent again swaps once" {
+  with_warm_head(() => {
+    replies = simulate(() => tasks.map_index(2, i => send("SWAP 1 1 1", "crew-{i}")))
+
+    // The restart goes back to the time of the last change, so the head is still warm.
+    power_loss()
+    start([])
+    has_swapped = is_warm_head_out()
+    if replies.any(reply => reply.starts_with("OK")) { expect has_swapped }
+    retry = send("SWAP 1 1 1", "crew-again")
+    expect retry == if has_swapped { "{first_swap} repeat" } else { first_swap }
+    expect (replies + [retry]).count(reply => reply == first_swap) <= 1
+    expect is_warm_head_out()
+  })
+}
+
+test "while the disk is full no head is swapped, but a repeat is answered" {
+  with_warm_head(() => {
+    expect send("SWAP 1 1 1") == first_swap
+    set_disk_fault(:full)
+    expect send("SWAP 1 2 1") == "ERR SWAP 1 2 retry"
+    expect send("SWAP 1 1 1") == "{first_swap} repeat"
+    expect is_warm_head_out()
+
+    set_disk_fault(:ok)
+    expect send("SWAP 1 2 1") == "OK SWAP 1 2 ready_ms=0"
+    expect not is_warm_head_out()
+  })
+}
+
 // ## Two packs through restarts, beside what their client was told
 
 type Side = left | right
-type Action = set(Side, Bool) | fire(Side) | retake(Side) | resend(Side, u8) | crash | power_cut
+
+type Action =
+  | set(Side, Bool)
+  | fire(Side)
+  | swap(Side, bank.HeadIndex)
+  | retake(Side)
+  | resend(Side, u8)
+  | crash
+  | power_cut
+
 type Actions = List<Action> where it.size <= 12
 
 data Exchange { request: Text, reply: Text }
@@ -558,6 +653,7 @@ type Logbook {
   levels: Text = "0,0,0,0",
   last_set: Int = 0,
   last_fire: Int = 0,
+  last_swap: Int = 0,
   exchanges: List<Exchange> = [],
 }
 
@@ -583,24 +679,34 @@ fn Logbook.fire(edit self) -> Bool {
   false
 }
 
+fn Logbook.swap(edit self, place: bank.HeadIndex) {
+  @last_swap += 1
+  expect @ask("SWAP {@id} {@last_swap} {place + 1}").starts_with("OK SWAP {@id} {@last_swap} ")
+}
+
 fn Logbook.retake(edit self) {
-  (_, ready_ms) = send("STATUS {@id}").cut_last('=')
-  wait(Duration.from_ms(ready_ms?.to_int() else panic("the status should end with ready_ms")))
+  status = send("STATUS {@id}")
+  (before_swap, _) = status.cut_text(" last_swap={@last_swap} ")
+  (_, ready_ms) = before_swap.cut_text(" ready_ms=")
+  wait(Duration.from_ms(ready_ms?.to_int() else panic("the status should have ready_ms")))
   expect @fire()
 }
 
 fn Logbook.resend(self, choice: u8) {
   first = @exchanges[Int(choice) % @exchanges.size]
   [command, _, number, ..] = first.request.words().list()[..] else panic("it has a number")
-  is_superseded = command == "SET" and number != "{@last_set}"
+  is_superseded = (command == "SET" and number != "{@last_set}")
+    or (command == "SWAP" and number != "{@last_swap}")
   expect send(first.request)
-    == if is_superseded { "ERR SET {@id} {number} stale" } else { "{first.reply} repeat" }
+    == if is_superseded { "ERR {command} {@id} {number} stale" } else { "{first.reply} repeat" }
 }
 
 fn Logbook.check_status(self) {
-  expect send("STATUS {@id}").starts_with(
+  status = send("STATUS {@id}")
+  expect status.starts_with(
     "OK STATUS {@id} last_set={@last_set} last_fire={@last_fire} mode=matched out={@levels} "
   )
+  expect status.contains(" last_swap={@last_swap} ") == (@last_swap > 0)
 }
 
 test "each pack stands by all that it told its client" (actions: Actions) {
@@ -612,6 +718,7 @@ test "each pack stands by all that it told its client" (actions: Actions) {
       match action {
         :set(side, is_bright) => books[Int(side)].set(is_bright)
         :fire(side) => _ = books[Int(side)].fire()
+        :swap(side, place) => books[Int(side)].swap(place)
         :retake(side) => books[Int(side)].retake()
         :resend(side, choice) => books[Int(side)].resend(choice)
         :crash | :power_cut => {

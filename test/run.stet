@@ -1,6 +1,7 @@
 // Runs the built server on real sockets, at its largest: every pack and every rig, each with a full
-// memory of shots. Then it kills the server, and checks that a new one remembers them. That one has
-// other outlets, so it begins with the largest change there is, which edits every pack.
+// memory of shots, and a SWAP for every pack while it shares an outlet with seven others. Then it
+// kills the server, and checks that a new one remembers them. That one has other outlets, so it
+// begins with the largest change there is, which edits every pack.
 //
 // It starts in an empty folder, with the program's path in PROGRAM and a free port in PORT.
 import exec
@@ -107,6 +108,18 @@ fn shoot_every_rig(port: net.Port) -> List<List<Text>> {
   replies
 }
 
+fn swap_head(port: net.Port, pack: Int) -> Text {
+  heading = "SWAP {pack} {Int.max_value()}"
+  reply = ask(connect(port), "{heading} {pack % 4 + 1}")
+  if not reply.starts_with("OK {heading} ready_ms=") { panic("{reply}") }
+  reply
+}
+
+fn check_swap_repeat(port: net.Port, pack: Int, first: Str) {
+  reply = swap_head(port, pack)
+  if reply != "{first} repeat" { panic("{first} was repeated as {reply}") }
+}
+
 fn check_repeats(port: net.Port, heading: Str, first_replies: [Text]) {
   socket = connect(port)
   for index, first in first_replies {
@@ -120,6 +133,8 @@ fn main() {
   first_server = start_server(port, 1_500)
   replies = tasks.map_index(pack_count, max_tasks: clients_at_once, index => shoot(port, index + 1))
   rig_replies = shoot_every_rig(port)
+  swap_replies =
+    tasks.map_index(pack_count, max_tasks: clients_at_once, index => swap_head(port, index + 1))
   _ = exec.stop(first_server, :kill, 10s)
 
   server = start_server(port, 2_000)
@@ -132,6 +147,11 @@ fn main() {
     rig_count,
     max_tasks: clients_at_once,
     index => check_repeats(port, "SHOOT {index + 1}", rig_replies[index]),
+  )
+  _ = tasks.map_index(
+    pack_count,
+    max_tasks: clients_at_once,
+    index => check_swap_repeat(port, index + 1, swap_replies[index]),
   )
   if exec.stop(server, :term, 10s) is not :exited(0) { panic("the server didn't stop cleanly") }
 }
