@@ -168,6 +168,15 @@ pub spec fn Controller.is_rested(self, was: Controller, conditions: Conditions) 
   @follows(was, conditions, [0, 0, 0, 0])
 }
 
+// A pack that's up to date isn't changed by being brought up to date again.
+pub proof fn no_time_changes_nothing(now: Controller, was: Controller, conditions: Conditions) {
+  require now.is_rested(was, conditions), was.updated_at >= conditions.now
+  require now.pack.backlog == was.pack.backlog
+  claim now.pack == was.pack
+
+  prove every head in 0..head_count { now.pack.heads[head] == was.pack.heads[head] }
+}
+
 // Gives the pack a place in a rig, or in none. The time until now counts in its old place.
 pub fn Controller.move_to(edit self, rig: RigId?, backlog: Backlog, conditions: Conditions) {
   claim @is_rested(old self, conditions) and @rig == rig and @pack.backlog == backlog
@@ -189,7 +198,7 @@ pub fn Controller.set(
   claim @last_setting() == max(number, old @last_setting()) and result is not :taken
   claim if result is not :fresh(_) { identical(self, old self) }
   claim @last_trigger == old @last_trigger and @shots == old @shots
-  claim @rig == old @rig
+  claim @rig == old @rig and @changeover == old @changeover
   claim if result is :fresh(_) { @pack.backlog == (old self).pack_at(conditions).backlog }
 
   // A repeat of the latest settings gets their first answer.
@@ -205,6 +214,7 @@ pub fn Controller.set(
         <= old @pack.charge + conditions.outlet * (@updated_at - old @updated_at)
       and @updated_at == max(old @updated_at, conditions.now)
       and @pack.heads == (old self).pack_at(conditions).heads
+      and @pack.spare == (old self).pack_at(conditions).spare
   }
 
   // Only a surplus is dumped, and the wait is that of the pack under its new settings.
@@ -249,7 +259,7 @@ pub fn Controller.trigger(edit self, number: Number, conditions: Conditions) -> 
   claim if result is not :fresh(_) { identical(self, old self) }
   claim if result is :fresh(shot) | :repeated(shot) { shot.number == number }
 
-  claim @setup == old @setup and @rig == old @rig
+  claim @setup == old @setup and @rig == old @rig and @changeover == old @changeover
   claim if result is :fresh(_) { @pack.backlog == (old self).pack_at(conditions).backlog }
 
   // The answer is remembered as it was given, with the 31 before it, and a repeat gets just that.
@@ -313,6 +323,8 @@ pub fn Controller.trigger(edit self, number: Number, conditions: Conditions) -> 
     }
   }
 
+  claim if result is :fresh(_) { @pack.spare == (old self).pack_at(conditions).spare }
+
   if number <= @last_trigger {
     return :repeated(@shots.first_where(shot => shot.number == number) else return :stale)
   }
@@ -333,6 +345,24 @@ pub fn Controller.swap(
   place: HeadIndex,
   conditions: Conditions,
 ) -> Handled<Changeover> {
+  claim (result is :fresh(_)) == (number > old @last_swap()) and result is not :taken
+  claim if result is not :fresh(_) { identical(self, old self) }
+  claim @setup == old @setup and @last_trigger == old @last_trigger and @shots == old @shots
+  claim @rig == old @rig
+
+  // A repeat of the latest SWAP, with the same head, gets its first answer.
+  claim (result is :repeated(_)) == (number == old @last_swap() and old @changeover?.place == place)
+  claim if result is :fresh(answer) | :repeated(answer) {
+    @changeover == answer and answer.number == number and answer.place == place
+  }
+
+  // It takes no time, and the wait is that of the pack with its new head.
+  claim if result is :fresh(answer) {
+    @pack.is_swap_of((old self).pack_at(conditions), place)
+      and @updated_at == max(old @updated_at, conditions.now)
+      and answer.ready_in == @pack.ready_in(conditions.outlet)
+  }
+
   if @changeover is some(latest) and number <= latest.number {
     is_repeat = number == latest.number and place == latest.place
     return if is_repeat { :repeated(latest) } else { :stale }

@@ -32,6 +32,10 @@ claim never uses controller.Controller.fire_for_rig except [lineup.fire_together
 claim never uses lineup.fire_together except [rig.Rig.shoot]
 claim never uses rig.Rig.shoot except [state.State.shoot]
 
+// The same goes for swapping a head.
+claim never uses pack.Pack.swap except [controller.Controller.swap]
+claim never uses controller.Controller.swap except [state.State.swap]
+
 const host: Host = "127.0.0.1"
 const max_datagram_size = 512
 const request_timeout = 10s

@@ -78,9 +78,33 @@ pub spec fn place_after_swap(place: Int, swapped: HeadIndex) -> Int {
   if place == swapped { spare_place } else if place == spare_place { swapped } else { place }
 }
 
+// Whether this is `was` with the spare and the head in `place` exchanged, and nothing else changed.
+pub spec fn Pack.is_swap_of(self, was: Pack, place: HeadIndex) -> Bool {
+  @spare == was.heads[place]
+    and every head in 0..head_count {
+      @heads[head] == if head == place { was.spare } else { was.heads[head] }
+    }
+    and @mode == was.mode
+    and @division == was.division
+    and @charge == was.charge
+    and @backlog == was.backlog
+}
+
 // Exchanges the spare with the head in this place. A level belongs to the place, and heat to the
 // head, so a spare that's still overheated has to finish cooling before it fires.
-pub fn Pack.swap(edit self, place: HeadIndex) { swap(edit @heads[place], edit @spare) }
+pub fn Pack.swap(edit self, place: HeadIndex) {
+  claim @is_swap_of(old self, place)
+
+  // Any other spare leaves the next frame waiting only for charge and the other heads.
+  claim if not old @spare.is_overheated {
+    @is_ready()
+      == (@shortfall() == 0 and every head in 0..head_count {
+        head == place or not (@is_on(head) and @heads[head].is_overheated)
+      })
+  }
+
+  swap(edit @heads[place], edit @spare)
+}
 
 pub fn Pack.wait_behind(edit self, backlog: Backlog) { @backlog = backlog }
 

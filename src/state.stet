@@ -6,7 +6,7 @@ import server/store
 import ./bank { Energy, HeadIndex, head_count }
 import ./controller {
   Changeover, Conditions, Controller, Handled, Number, PackId, RigId, Setup, Shot, pack_count,
-  rig_count,
+  no_time_changes_nothing, rig_count,
 }
 import ./division { Division }
 import ./head { Head }
@@ -244,6 +244,10 @@ fn State.put_changed(edit self, id: PackId, controller: Controller, now: Millise
 
     own_turn_stays(old self, self, rig, lineup.packs.find(id) else 0, now)
   }
+
+  prove if was_valid { @controller(id).pack == controller.pack } by {
+    no_time_changes_nothing(@controller(id), controller, conditions)
+  }
 }
 
 pub fn State.set(
@@ -314,6 +318,10 @@ pub fn State.trigger(edit self, id: PackId, number: Number, now: Milliseconds) -
     @packs.row(id) is some(saved) and saved.shots.has(shot) and shot.number == number
   }
 
+  claim every pack: PackId {
+    keeps_charge((old self).controller(pack), @controller(pack), @outlet)
+  }
+
   claim identical(self, State { ..old self, packs: @packs })
   claim @only_rested_beside(old self, id, (old self).controller(id).rig, now)
   claim if result is not :fresh(_) { identical(self, old self) }
@@ -337,6 +345,33 @@ pub fn State.swap(
   place: HeadIndex,
   now: Milliseconds,
 ) -> Handled<Changeover> {
+  spec was = (old self).controller(id)
+  claim (result is :fresh(_)) == (number > was.last_swap())
+  claim if was.changeover is some(first) and first.number == number and first.place == place {
+    result == :repeated(first)
+  }
+
+  // A SWAP that's confirmed is the one that this pack has saved.
+  claim if result is :fresh(answer) | :repeated(answer) {
+    @packs.row(id) is some(saved)
+      and saved.changeover == answer
+      and answer.number == number
+      and answer.place == place
+  }
+
+  // The pack is saved as it is now, with the two heads exchanged. It keeps its turn, and the wait
+  // still holds once the others have been brought up to date.
+  claim if result is :fresh(_) { @controller(id).updated_at == max(was.updated_at, now) }
+  claim if (old self).is_valid() and result is :fresh(answer) {
+    @controller(id).pack.is_swap_of(was.pack_at((old self).conditions(now)), place)
+      and answer.ready_in == @controller(id).pack.ready_in(@outlet)
+  }
+
+  claim identical(self, State { ..old self, packs: @packs })
+  claim @only_rested_beside(old self, id, was.rig, now)
+  claim if result is not :fresh(_) { identical(self, old self) }
+  claim if (old self).is_valid() { @is_valid() }
+
   var controller = @controller(id)
   handled = controller.swap(number, place, @conditions(now))
   if handled is :fresh(_) { @put_changed(id, controller, now) }
