@@ -6,14 +6,16 @@ must not panic
 import ./bank { Energy, HeadIndex, head_count }
 import ./controller { Conditions, Controller, Number, RigId }
 import ./division { Division }
+import ./head { Head }
 import ./lineup { Lineup, fire_together, ready_in }
-import ./pack { Backlog, Mode }
+import ./pack { Backlog, Mode, Pack, spare_place }
 import ./quantities { Milliseconds, Watts }
 import ./rig { Rig }
 
 pub type Action =
   | set(Number, Mode, Division)
   | trigger(Number)
+  | swap(Number, HeadIndex)
   | catch_up
   | move(RigId?, Backlog)
   | shoot
@@ -24,6 +26,7 @@ pub data Event { action: Action, conditions: Conditions }
 fn play(edit controller: Controller, event: Event) -> [Energy; head_count] {
   match event.action {
     :set(number, mode, division) => _ = controller.set(number, mode, division, event.conditions)
+    :swap(number, place) => _ = controller.swap(number, place, event.conditions)
     :catch_up => controller.catch_up(event.conditions)
     :move(rig, backlog) => controller.move_to(rig, backlog, event.conditions)
     :shoot => if controller.pack_at(event.conditions).obstacle() is none {
@@ -63,23 +66,106 @@ pub fn copy_is_harmless(
   }
 }
 
-// A head that has reached 12,000 J gives no light for the next minute, which is how long 100 W
-// takes to remove 6,000 J. One that's hotter, or partway through its wait, gives none until it's at
-// 6,000 J.
-pub fn hot_head_stays_dark(take controller: Controller, head: HeadIndex, events: [Event]) -> Bool {
+// Whatever comes between a SWAP and its copy, the copy changes nothing, and is never given an
+// answer other than the first.
+pub fn copy_of_swap_is_harmless(
+  take controller: Controller,
+  number: Number,
+  place: HeadIndex,
+  first: Conditions,
+  between: [Event],
+  again: Conditions,
+) -> Bool {
   claim result
 
-  heat = controller.pack.heads[head].heat
-  if heat < 12_000_000 and not controller.pack.heads[head].is_overheated { return true }
+  :fresh(changeover) = controller.swap(number, place, first) else return true
+  for event in between {
+    invariant controller.last_swap() > number or controller.changeover == changeover
+
+    _ = play(edit controller, event)
+  }
+
+  before = copy controller
+  match controller.swap(number, place, again) {
+    :fresh(_) | :taken => false
+    :repeated(answer) => answer == changeover and controller == before
+    :stale => controller.last_swap() > number and controller == before
+  }
+}
+
+// Unless one of the two heads is overheated, the next child gets the very frame that they would
+// have had without the SWAP, whenever it's taken.
+pub fn swap_leaves_the_light_alone(
+  take unswapped: Controller,
+  number: Number,
+  place: HeadIndex,
+  at_swap: Conditions,
+  now: Milliseconds,
+) -> Bool {
+  require now >= at_swap.now
+  claim result
+
+  at_frame = Conditions { ..at_swap, now }
+  var swapped = copy unswapped
+  _ = swapped.swap(number, place, at_swap)
+  var with_swap = swapped.pack_at(at_frame), without = unswapped.pack_at(at_frame)
+  if without.spare.is_overheated or without.heads[place].is_overheated { return true }
+
+  prove with_swap.charge == without.charge and with_swap.division == without.division
+  prove every head in 0..head_count {
+    with_swap.heads[head].is_overheated == without.heads[head].is_overheated
+  }
+
+  fire_alike(edit with_swap, edit without)
+}
+
+// Heat doesn't dim a head, so long as it isn't overheated.
+fn fire_alike(edit one: Pack, edit other: Pack) -> Bool {
+  proved require one.mode == other.mode and one.division == other.division
+  proved require one.charge == other.charge
+  proved require every head in 0..head_count {
+    one.heads[head].is_overheated == other.heads[head].is_overheated
+  }
+
+  claim result
+
+  prove one.obstacle() == other.obstacle()
+  one.fire().outputs == other.fire().outputs
+}
+
+pub type Place = Int where 0 <= it <= spare_place
+
+fn head_in(controller: Controller, place: Place) -> Head {
+  if place == spare_place { controller.pack.spare } else { controller.pack.heads[place] }
+}
+
+// A head that has reached 12,000 J gives no light for the next minute, which is how long 100 W
+// takes to remove 6,000 J. One that's hotter, or partway through its wait, gives none until it's at
+// 6,000 J. That's so wherever it begins, and however it's swapped around.
+pub fn hot_head_stays_dark(
+  take controller: Controller,
+  first_place: Place,
+  events: [Event],
+) -> Bool {
+  claim result
+
+  heat = head_in(controller, first_place).heat
+  if heat < 12_000_000 and not head_in(controller, first_place).is_overheated { return true }
 
   start = controller.updated_at
+  var place: Place = first_place
   for event in events {
-    invariant controller.updated_at >= start and controller.pack.heads[head].is_overheated
-    invariant controller.pack.heads[head].heat == heat - 100 * (controller.updated_at - start)
+    invariant controller.updated_at >= start and head_in(controller, place).is_overheated
+    invariant head_in(controller, place).heat == heat - 100 * (controller.updated_at - start)
 
     has_cooled = heat - 100 * (event.conditions.now - start) <= 6_000_000
     if has_cooled { break }
-    if play(edit controller, event)[head] > 0 { return false }
+    if event.action is :swap(number, swapped) and number > controller.last_swap() {
+      if place == swapped { place = spare_place } else if place == spare_place { place = swapped }
+    }
+
+    light = play(edit controller, event)
+    if place != spare_place and light[place] > 0 { return false }
   }
 
   true
