@@ -173,8 +173,6 @@ pub proof fn no_time_changes_nothing(now: Controller, was: Controller, condition
   require now.is_rested(was, conditions), was.updated_at >= conditions.now
   require now.pack.backlog == was.pack.backlog
   claim now.pack == was.pack
-
-  prove every head in 0..head_count { now.pack.heads[head] == was.pack.heads[head] }
 }
 
 // Gives the pack a place in a rig, or in none. The time until now counts in its old place.
