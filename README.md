@@ -104,13 +104,19 @@ A datagram that's too long, or doesn't begin with one of these commands, gets no
   and an older one is stale. A repeat of the latest SET gets its first answer too.
 - In matched mode, all heads fire at their set levels or none does. A pack that's charged and cool
   does fire them, and a frame is called full exactly when it has those levels and isn't dark.
-- A head keeps the heat of all that it puts out, and loses 100 W and no more. Once it has 12,000 J it
-  stays dark until it's down to 6,000 J, whatever settings, triggers, RIGs and SHOOTs are sent meanwhile.
+- A head keeps the heat of all that it puts out, and loses 100 W and no more, in any place or as the
+  spare. Once it has 12,000 J it stays dark until it's down to 6,000 J, whatever settings, triggers,
+  SWAPs, RIGs and SHOOTs are sent meanwhile.
+- A SWAP is made exactly when its number is higher than any before, whatever is sent between it and a
+  copy. A repeat of the latest, with the same head, gets its first answer.
+- A SWAP exchanges the spare with the head that it names, and leaves the other heads, the settings, the
+  charge and the pack's turn alone. Unless one of the two is overheated, the next frame has the very
+  light that it would have had without the SWAP. A spare that isn't overheated adds no wait.
 - Over any run of requests, a pack gives no more light than it began with and its outlet could supply.
   Charge leaves the bank only as light, or as a surplus that a SET reports.
 - No head is ever brighter than its set level, and in a weak frame the heads that fire keep their ratios.
-- The reason for a weak or held frame is the true one. The wait in the first answer to a SET or a
-  trigger is long enough, and no longer than it has to be.
+- The reason for a weak or held frame is the true one. The wait in the first answer to a SET, a
+  trigger or a SWAP is long enough, and no longer than it has to be.
 - Set levels are within 3% of those that were asked for, and levels are refused only if no division
   at any voltage step comes that close. No other division has its worst head nearer its level, to one
   part in a million, so an exact one is chosen when there is one.
@@ -137,12 +143,13 @@ The proofs about two rigs and about turns start from data with no rigs, and show
 keeps them true. The server doesn't check them of the data that it opens.
 
 **Of the server:**
-- No saved change lowers a pack's trigger number, SET number or time, changes its settings under a
-  number that's been used, rewrites a trigger's answer, or cools a head or charges a bank faster than
-  the pack's time allows. Nor does one lower a rig's numbers or time, change its packs under a number
-  that's been used, or rewrite a SHOOT's answer. The store also checks these rules on every change.
-- A SET or a trigger acts on the pack that it names. Packs that share its outlet are brought up to date
-  and given new turns, and no other is touched.
+- No saved change lowers a pack's trigger number, SET number, SWAP number or time, changes its settings
+  under a number that's been used, rewrites a trigger's or a SWAP's answer, or cools a head or charges a
+  bank faster than the pack's time allows. Heat leaves a place sooner only with its head, in a SWAP with
+  a new number. Nor does a change lower a rig's numbers or time, change its packs under a number that's
+  been used, or rewrite a SHOOT's answer. The store also checks these rules on every change.
+- A SET, a trigger or a SWAP acts on the pack that it names. Packs that share its outlet are brought up
+  to date and given new turns, and no other is touched.
 - An answer, even for a dark frame, is kept in its pack's or its rig's row, and is put into words only
   once the store has returned it as saved.
 - A restart takes up the time from the latest change to any pack or rig. Moving the packs to other
@@ -153,9 +160,9 @@ to be put into words. They take the store's word that it keeps its rows, and tha
 is on disk. They take the clock's word for the time, which is counted in whole milliseconds.
 
 ## What's only tested
-- That a SET, a trigger, a RIG or a SHOOT is on disk before it's answered, and acts once and as a whole
-  through races, crashes, power failures and a failing disk. That a SET or a trigger is answered however
-  slow the disk is, even in a shutdown.
+- That a SET, a trigger, a SWAP, a RIG or a SHOOT is on disk before it's answered, and acts once and as a
+  whole through races, crashes, power failures and a failing disk. That a SET or a trigger is answered
+  however slow the disk is, even in a shutdown.
 - That the clock runs at the real rate and ignores the date, and that a restart with another
   `--outlet-watts` moves the packs to it.
 - The text of requests and replies, including the word `repeat`, and sending each reply to its client.
@@ -166,8 +173,8 @@ is on disk. They take the clock's word for the time, which is counted in whole m
 
 ## The code
 In src/, each of these builds on the ones before it: `bank` (capacitors and switches), `division`
-(matching levels), `head` (heat), `pack` (charge and flashes), `controller` (numbered requests), `lineup`
-(taking turns and firing together) and `rig` (a rig's numbered requests). None of them waits or reads a
-clock. Around them are `requests` and `replies` (the text), `state` (what's saved, and its rules),
-`studio` (the time), `commands` and `main` (the socket). `runs` has only proofs, about whole runs of
+(matching levels), `head` (heat), `pack` (charge, flashes and the spare), `controller` (numbered
+requests), `lineup` (taking turns and firing together) and `rig` (a rig's numbered requests). None of them
+waits or reads a clock. Around them are `requests` and `replies` (the text), `state` (what's saved, and its
+rules), `studio` (the time), `commands` and `main` (the socket). `runs` has only proofs, about whole runs of
 requests, and `proofs/seating` has those about which rig a pack is in, and its turn.
