@@ -96,27 +96,26 @@ replies when it's changed or emptied.
 A datagram that's too long, or doesn't begin with one of these commands, gets no reply.
 
 ## What's proved
-**Of one pack,** for every input to its controller, given the time, the outlet and its turn at it:
-- Each capacitor feeds at most one head, as the wiring's type can't say otherwise. No head gets more
-  than its own capacitors hold, and the light is exactly what left the bank.
+**Of one pack,** whatever requests reach it, and in whatever order:
+- Each capacitor feeds at most one head. No head gets more than its own capacitors hold, and the light
+  is exactly what left the bank.
 - A trigger changes the pack only if its number is higher than any before, and nothing else fires a
   pack but its rig's SHOOT. A repeat of one of the latest 32 gets the very answer that was first given,
-  and an older one is stale. A repeat of the latest SET gets its first answer too.
+  and an older one is stale. A repeat of the latest accepted SET gets its first answer too.
 - In matched mode, all heads fire at their set levels or none does. A pack that's charged and cool
   does fire them, and a frame is called full exactly when it has those levels and isn't dark.
 - A head keeps the heat of all that it puts out, and loses 100 W and no more, in any place or as the
   spare. Once it has 12,000 J it stays dark until it's down to 6,000 J, whatever settings, triggers,
   SWAPs, RIGs and SHOOTs are sent meanwhile.
-- A SWAP is made exactly when its number is higher than any before, whatever is sent between it and a
-  copy. A repeat of the latest, with the same head, gets its first answer.
+- A SWAP is made exactly when its number is higher than any before, so a copy never swaps again. A
+  repeat of the latest, with the same head, gets its first answer.
 - A SWAP exchanges the spare with the head that it names, and leaves the other heads, the settings, the
-  charge and the pack's turn alone. Unless one of the two is overheated, the next frame has the very
-  light that it would have had without the SWAP. A spare that isn't overheated adds no wait.
+  charge and the pack's turn at its outlet alone. Unless one of the two heads is overheated, the next
+  frame is lit just as it would have been without the SWAP. A spare that isn't overheated adds no wait.
 - Over any run of requests, a pack gives no more light than it began with and its outlet could supply.
   Charge leaves the bank only as light, or as a surplus that a SET reports.
 - No head is ever brighter than its set level, and in a weak frame the heads that fire keep their ratios.
-- The reason for a weak or held frame is the true one. The wait in the first answer to a SET, a
-  trigger or a SWAP is long enough, and no longer than it has to be.
+- The reason for a weak or held frame is the true one.
 - Set levels are within 3% of those that were asked for, and levels are refused only if no division
   at any voltage step comes that close. No other division has its worst head nearer its level, to one
   part in a million, so an exact one is chosen when there is one.
@@ -129,42 +128,44 @@ A datagram that's too long, or doesn't begin with one of these commands, gets no
   is ready and some head is on, and otherwise the reason is the true one. Each pack loses just that
   charge and gains just that heat, in the change that saves the answer, and no other pack is touched.
 - A SHOOT fires only if its number is higher than any before, however the rig has changed meanwhile. A
-  repeat of one of the latest 32, or of the latest RIG, gets its first answer.
+  repeat of one of the latest 32, or of the latest accepted RIG, gets its first answer.
 - No pack is in two rigs. A RIG is `taken` exactly when its number is new and one of its packs is in
   another rig, and then nothing changes. A RIG leaves its old and new packs' settings alone, and gives
   them just the charge and cooling that were due by then.
 - From one change to the next, the packs on a shared outlet together gain exactly what its limit
   supplies, or all that they need if that's less, and each waits for just those before it. No change
-  gives a pack more than its turn has.
-- The wait in the first answer to a RIG or a SHOOT is long enough, and no longer than it has to be, if
-  nothing else changes meanwhile.
+  charges a pack before its turn.
 
-The proofs about two rigs and about turns start from data with no rigs, and show that every change
-keeps them true. The server doesn't check them of the data that it opens.
+**Of `ready_ms`:** in the first answer to a SET, a trigger, a SWAP, a RIG or a SHOOT, the wait is long
+enough and no longer than it has to be, if nothing else changes meanwhile. It can turn out too short if
+an earlier pack takes a shared outlet back, or if the server restarts.
 
 **Of the server:**
-- No saved change lowers a pack's trigger number, SET number, SWAP number or time, changes its settings
-  under a number that's been used, rewrites a trigger's or a SWAP's answer, or cools a head or charges a
-  bank faster than the pack's time allows. Heat leaves a place sooner only with its head, in a SWAP with
-  a new number. Nor does a change lower a rig's numbers or time, change its packs under a number that's
-  been used, or rewrite a SHOOT's answer. The store also checks these rules on every change.
-- A SET, a trigger or a SWAP acts on the pack that it names. Packs that share its outlet are brought up
-  to date and given new turns, and no other is touched.
-- An answer, even for a dark frame, is kept in its pack's or its rig's row, and is put into words only
-  once the store has returned it as saved.
-- A restart takes up the time from the latest change to any pack or rig. Moving the packs to other
-  outlets first gives each just what the old one had given it by then.
+- No saved change turns back a pack's or a rig's numbers or time, changes its settings or packs under a
+  number that's been used, or rewrites the answer to a trigger, a SWAP or a SHOOT. None cools a head or
+  charges a bank faster than time allows, and only a SWAP with a new number can take a head's heat to
+  another place. These rules are also checked on every save.
+- A SET, a trigger or a SWAP acts on the pack that it names. Packs that share its outlet may have their
+  turns changed, and no other is touched.
+- The `OK` answer to a numbered request, even for a dark frame, is saved with its pack or rig before it's
+  put into words. Errors aren't saved.
+- A restart takes up the time from the latest change to any pack or rig. When `--outlet-watts` changes,
+  each pack starts with just the charge that the old limit had given it by then.
 
-**Where the proofs stop.** They begin with a request that has been read, and end with the answer that's
-to be put into words. They take the store's word that it keeps its rows, and that what it calls saved
-is on disk. They take the clock's word for the time, which is counted in whole milliseconds.
+**Where the proofs stop.** They cover what a pack or a rig does with a request that reaches it, and not
+that the server passes every request on. They take the store's word that it keeps what it has saved on
+disk, and the clock's word for the time, in whole milliseconds. The rules about turns at an outlet, and
+about which rig a pack is in, assume that only this server wrote the data, since they aren't checked
+when it starts.
 
 ## What's only tested
 - That a SET, a trigger, a SWAP, a RIG or a SHOOT is on disk before it's answered, and acts once and as a
   whole through races, crashes, power failures and a failing disk. That a SET or a trigger is answered
   however slow the disk is, even in a shutdown.
 - That the clock runs at the real rate and ignores the date, and that a restart with another
-  `--outlet-watts` moves the packs to it.
+  `--outlet-watts` puts the new limit in force.
+- That every well-formed request is passed on to its pack or rig, and gets an error, such as
+  `unmatchable` or `retry`, only when it should.
 - The text of requests and replies, including the word `repeat`, and sending each reply to its client.
 - What STATUS and RIGSTATUS say.
 - That of equally close divisions, the one with the highest voltage is chosen.
