@@ -51,3 +51,41 @@ Each sentence was read against its claims. Three said more than a user could rel
 - The proofs were said to run from the request to its answer. But the claims in `commands` apply only to the calls that
   it makes, so a server that refused good levels, or answered everything with an error, would meet them.
 - Every answer was said to be kept, and a repeat of the latest RIG to get its first one. That's so only of `OK` answers.
+
+## 2027-01-09, of a92d1e2 (the same code, where the review above didn't look)
+**No bug was found.**
+
+### What was tried
+All of it was on the built server, over UDP. Faults were put into its system calls with strace.
+- **Power failures, simulated:** the disk was rebuilt at 240 moments in recordings of six clients' changes, with
+  unsynced writes lost or torn. Half were around a rewrite of the log, and a third were on a disk that was already
+  failing. The server always started, packs and rigs agreed on who was where, and each number's latest answer
+  came back as a repeat, or as stale if a later change had been saved (19,500 checked).
+- **A slow disk:** syncs of 2 to 75 s, with repeats, other changes and a shutdown meanwhile. No answer was wrong,
+  and nothing acted twice. With every sync over 10 s, a reply can take five to seven syncs' time.
+- **Failing syncs,** once or for good, and a start on a full or failing disk, with the same limit or a new one.
+- **The choice of division,** which the last review's model took from the server: 12,000 settings against a search
+  written for this review. Every refusal, worst error, voltage among ties and `feeds` agreed with it.
+- **A long day:** a million changes, with 1,000 packs set and 1,000 rigs remembering 32 SHOOTs. Memory stayed at
+  19 MB, the data under 20 MB, and the slowest reply took 37 ms. Meanwhile a client that waited just `ready_ms`
+  got 4,016 full frames of 4,016.
+- **The socket:** failing sends and receives, clients that have gone, 1,000 requests at once, and a second server
+  on the port.
+- **The folder:** one inside another's, one with someone else's `state.1`, and odd names. Two older builds refuse
+  today's data, and leave it whole.
+
+### For the owner to decide
+None of these is counted as a bug. The last review's three questions are still open too.
+1. **During a disk stall, a trigger can fire seconds late and be called `full`.** Once 1,000 requests are waiting
+   for the disk, copies included, the rest wait unread, even STATUS. At 500 W, send `SET 1 1 matched 2400,0,0,0`,
+   and stall one sync for 8 s while 25 other packs' triggers are resent every 50 ms. `FIRE 1 1`, sent 2.4 s into
+   the 4.8 s charge, fired 6 s later and gave `full out=2400,0,0,0`. Without the resends it gave `held:charging`,
+   just as late. So a client can't tell a late flash, which missed its frame, from a late reply. Should a trigger
+   that has waited that long be held, or should README.md say to retake any frame whose reply is late?
+2. **A restart without `--outlet-watts` goes back to 1,500 W, and doesn't say so.** Started at 500 W,
+   `SET 1 1 matched 2400,0,0,0` gave `ready_ms=4800`. After a restart without the flag, STATUS gave `ready_ms=1600`.
+   That's README.md's default, but the data knows its limit, and no reply or log line shows the one in force.
+   Should the saved limit stay until another is given?
+3. **Levels can be `unmatchable` at about 7 to 1,** as with `808,797,797,114`, which is 2,516 J and so fits in the
+   bank. No division comes within 3%, so the refusal is right. But README.md's error table suggests that refusals
+   begin at 15 to 1, and the last review found 10 to 1. Should the table say that a nearly full bank is stricter?
