@@ -137,6 +137,23 @@ test "a weaker outlet doesn't take back the charge that the old one gave" {
   })
 }
 
+fn start_without_flag() { start(["--port", "8090"]) }
+
+test "a restart without the flag keeps a weak outlet" {
+  with_server(() => {
+    start_with_outlet(500)
+    expect send("SET 19 1 matched 2400,0,0,0")
+      == "OK SET 19 1 out=2400,0,0,0 dumped=0 ready_ms=4800"
+
+    kill()
+    start_without_flag()
+    wait(1_700ms)
+    expect send("FIRE 19 1").starts_with("OK FIRE 19 1 held:charging out=0,0,0,0 ")
+    wait(3_100ms)
+    expect send("FIRE 19 2") == "OK FIRE 19 2 full out=2400,0,0,0 ready_ms=4800"
+  })
+}
+
 test "settings are confirmed with what the heads will give, or else refused" {
   with_server(() => {
     set_up(1)
