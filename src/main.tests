@@ -154,6 +154,51 @@ test "a restart without the flag keeps a weak outlet" {
   })
 }
 
+// The lowest limit and the usual one are the likeliest to be mistaken for none.
+type Flag = absent | lowest | usual | other(Watts)
+
+type Ending = shutdown | crash | power_cut
+
+data Session { flag: Flag, is_idle: Bool, ending: Ending }
+
+type Sessions = List<Session> where it.size <= 6
+
+fn Flag.watts(self) -> Watts? {
+  match self {
+    :absent => none
+    :lowest => 1
+    :usual => 1_500
+    :other(watts) => watts
+  }
+}
+
+test "the outlet's limit is the last one that was given, however the server is restarted" (
+  sessions: Sessions,
+) {
+  scenarios.run(main, autostart: false, () => {
+    var limit: Watts = 1_500
+    for index, session in sessions {
+      if session.flag.watts() is some(given) {
+        limit = given
+        start_with_outlet(given)
+      } else {
+        start_without_flag()
+      }
+
+      if not session.is_idle {
+        expect send("SET {index + 1} 1 matched 2400,0,0,0")
+          .ends_with(" ready_ms={2_400_000.ceil_div(limit)}")
+      }
+
+      match session.ending {
+        :shutdown => send_sigterm()
+        :crash => kill()
+        :power_cut => power_loss()
+      }
+    }
+  })
+}
+
 test "settings are confirmed with what the heads will give, or else refused" {
   with_server(() => {
     set_up(1)
