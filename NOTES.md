@@ -25,6 +25,7 @@
 12. No pack is in two rigs.
 13. A repeated SWAP never swaps twice, even after a crash.
 14. A SWAP changes no pack's settings or charge, so the children before and after it are lit alike.
+15. The outlet's limit changes only when someone gives a new one.
 
 ## Other rules
 - "At their set levels" means within 3% of what was asked. A SET's reply confirms what each head will
@@ -41,7 +42,7 @@
   is never ready early.
 - A new `--outlet-watts` counts from the restart, and time before it counts at the old limit. The
   server saves the new limit first, and doesn't start if it can't. Data that doesn't say what its limit
-  was is taken to have had 1 W.
+  was gets the given limit or 1,500 W, but its time before that restart counts at 1 W.
 - An overheated head that's turned off, or is the spare, doesn't hold up the others.
 - A spare is cold until its pack's first SWAP, even in data that was saved before there were spares.
 - In free mode, an overheated head's part of the charge stays in the bank, and counts toward the next

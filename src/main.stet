@@ -9,11 +9,11 @@ import net
 import serving
 import system
 import tasks
-import server/rules
 import server/saved_state
 import ./commands
 import ./controller
 import ./lineup
+import ./outlet
 import ./pack
 import ./quantities { Watts }
 import ./rig
@@ -45,9 +45,9 @@ const reply_timeout = 1s
 const max_requests_at_once = 1_000
 
 data Options is cli.Cli {
-  port: net.Port,               // where to listen, on this machine
-  data: cli.File?,              // the folder that the packs are saved in (data by default)
-  outlet_watts: Watts = 1_500,  // the most that each outlet gives
+  port: net.Port,        // where to listen, on this machine
+  data: cli.File?,       // the folder that the packs are saved in (data by default)
+  outlet_watts: Watts?,  // the most that each outlet gives (as last time, or 1500 at first)
 }
 
 data Datagram { sender: net.Peer, bytes: List<u8> }
@@ -105,10 +105,7 @@ fn main() -> u8 {
   if options.port == 0 { fail cli.invalid("flash-packs", "--port must be 1 to 65535") }
   data: Path = options.data?.path() else "data"
   with saved_state.Store = database.open_in(data) {
-    if database.state().outlet != options.outlet_watts {
-      database.change(rules.no_caller(), (state, _) => state.plug_in(options.outlet_watts))
-    }
-
+    outlet.connect(options.outlet_watts)
     studio = Studio.resume(database.state().latest_update())
     database.upkeep().run(() => serve(options.port, studio))
   }

@@ -399,6 +399,39 @@ test "a server that's restarted on a full disk still answers repeats" {
   })
 }
 
+test "a restart without the flag keeps the limit even on a full disk" {
+  with_server(() => {
+    start_with_outlet(500)
+    kill()
+    set_disk_fault(:full)
+    start_without_flag()
+    expect send("STATUS 1").starts_with("OK")
+
+    set_disk_fault(:ok)
+    start([])
+    expect send("SET 1 1 matched {portrait}").ends_with(" ready_ms=3000")
+  })
+}
+
+test "whatever fails, a new limit that has been used is kept, and otherwise it or the old one is" {
+  with_server(() => {
+    start_with_outlet(500)
+    reply = simulate(() => {
+      start_with_outlet(250)
+      send("SET 1 1 matched {portrait}")
+    })
+
+    power_loss()
+    start_without_flag()
+    later = send("SET 2 1 matched {portrait}", "desk")
+    if reply.starts_with("OK") {
+      expect reply.ends_with(" ready_ms=6000") and later.ends_with(" ready_ms=6000")
+    } else {
+      expect later.ends_with(" ready_ms=6000") or later.ends_with(" ready_ms=3000")
+    }
+  })
+}
+
 test "a trigger that a shutdown interrupts fires once" {
   with_charged_pack(() => {
     set_disk_fault(:slow(1s))

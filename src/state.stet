@@ -15,6 +15,10 @@ import ./pack { Mode }
 import ./quantities { Milliseconds, Watts }
 import ./rig { Arrangement, Rig, Volley, starting_conditions }
 
+// The outlets' limit, or 0 if none has been saved. It isn't a `Watts?`, since the store won't read
+// a saved `Watts` as one.
+type SavedWatts = Int where 0 <= it <= 10_000
+
 pub type State {
   // A pack has no row until its first change.
   packs: store.Table<PackId, Controller> = store.Table(max_rows: pack_count),
@@ -22,9 +26,7 @@ pub type State {
   // Nor has a rig.
   rigs: store.Table<RigId, Rig> = store.Table(max_rows: rig_count),
 
-  // The limit that every pack has charged at since its last change. Until one is saved it's the
-  // least there is, so that no pack is ready early.
-  pub readonly outlet: Watts = 1,
+  outlet: SavedWatts = 0,
 }
 
 pub State is store.Tables
@@ -61,7 +63,7 @@ pub State is saved_state.Stored {
 
     kept_charge = tx.keeps_rule(
       "a pack can't charge faster than its outlet allows",
-      all_packs(before, after, (was, now) => keeps_charge(was, now, before.outlet)),
+      all_packs(before, after, (was, now) => keeps_charge(was, now, before.limit())),
     )
     proved require kept_charge
 
@@ -152,8 +154,15 @@ fn keeps_volleys(was: Rig, now: Rig) -> Bool {
 
 fn keeps_rig_time(was: Rig, now: Rig) -> Bool { now.updated_at >= was.updated_at }
 
+// New data has none, and nor has data from a build that didn't save its limit.
+pub fn State.saved_limit(self) -> Watts? { Watts.of(@outlet) }
+
+// The limit that every pack has charged at since its last change. Until one is saved it's the least
+// there is, so that no pack is ready early.
+pub fn State.limit(self) -> Watts { @saved_limit() else 1 }
+
 pub fn State.conditions(self, now: Milliseconds) -> Conditions {
-  Conditions { now, outlet: @outlet }
+  Conditions { now, outlet: @limit() }
 }
 
 pub fn State.controller(self, id: PackId) -> Controller { @packs.get(id) else Controller() }
@@ -261,7 +270,8 @@ pub fn State.set(
   claim (result is :fresh(_)) == (number > (old self).controller(id).last_setting())
   claim Controller.set.calls.size == 1
   claim before Controller.set(was, _, _, _, conditions) {
-    was == (old self).controller(id) and conditions == Conditions { now, outlet: old @outlet }
+    was == (old self).controller(id)
+      and conditions == Conditions { now, outlet: (old self).limit() }
   }
 
   // The pack is saved as it is now, and not as it will be later.
@@ -291,7 +301,7 @@ pub fn State.set(
 
   // The wait still holds once the others have been given their new turns.
   claim if (old self).is_valid() and result is :fresh(setup) {
-    setup.ready_in == @controller(id).pack.ready_in(@outlet)
+    setup.ready_in == @controller(id).pack.ready_in(@limit())
   }
 
   var controller = @controller(id)
@@ -304,7 +314,8 @@ pub fn State.trigger(edit self, id: PackId, number: Number, now: Milliseconds) -
   claim (result is :fresh(_)) == (number > (old self).controller(id).last_trigger)
   claim Controller.trigger.calls.size == 1
   claim before Controller.trigger(was, _, conditions) {
-    was == (old self).controller(id) and conditions == Conditions { now, outlet: old @outlet }
+    was == (old self).controller(id)
+      and conditions == Conditions { now, outlet: (old self).limit() }
   }
 
   // The pack is saved as it is now, and not as it will be later.
@@ -319,7 +330,7 @@ pub fn State.trigger(edit self, id: PackId, number: Number, now: Milliseconds) -
   }
 
   claim every pack: PackId {
-    keeps_charge((old self).controller(pack), @controller(pack), @outlet)
+    keeps_charge((old self).controller(pack), @controller(pack), @limit())
   }
 
   claim identical(self, State { ..old self, packs: @packs })
@@ -329,7 +340,7 @@ pub fn State.trigger(edit self, id: PackId, number: Number, now: Milliseconds) -
 
   // The wait still holds once the others have been given their new turns.
   claim if (old self).is_valid() and result is :fresh(shot) {
-    shot.ready_in == @controller(id).pack.ready_in(@outlet)
+    shot.ready_in == @controller(id).pack.ready_in(@limit())
   }
 
   var controller = @controller(id)
@@ -364,7 +375,7 @@ pub fn State.swap(
   claim if result is :fresh(_) { @controller(id).updated_at == max(was.updated_at, now) }
   claim if (old self).is_valid() and result is :fresh(answer) {
     @controller(id).pack.is_swap_of(was.pack_at((old self).conditions(now)), place)
-      and answer.ready_in == @controller(id).pack.ready_in(@outlet)
+      and answer.ready_in == @controller(id).pack.ready_in(@limit())
   }
 
   claim identical(self, State { ..old self, packs: @packs })
@@ -412,7 +423,7 @@ pub fn State.arrange(
       and asked == number
       and wanted == lineup
       and members == (old self).members(lineup)
-      and conditions == Conditions { now, outlet: old @outlet }
+      and conditions == Conditions { now, outlet: (old self).limit() }
   }
 
   claim any Rig.arrange(_, _, _, _, _, _) returned handled { handled == result }
@@ -449,7 +460,7 @@ pub fn State.arrange(
   }
 
   claim every pack: PackId {
-    keeps_charge((old self).controller(pack), @controller(pack), @outlet)
+    keeps_charge((old self).controller(pack), @controller(pack), @limit())
   }
 
   claim if (old self).is_valid() { @is_valid() }
@@ -505,7 +516,7 @@ pub fn State.shoot(edit self, id: RigId, number: Number, now: Milliseconds) -> H
 
   claim every pack: PackId { keeps_heat((old self).controller(pack), @controller(pack)) }
   claim every pack: PackId {
-    keeps_charge((old self).controller(pack), @controller(pack), @outlet)
+    keeps_charge((old self).controller(pack), @controller(pack), @limit())
   }
 
   claim @outlet == old @outlet and @rigs.differs_only_at(old @rigs, id)
@@ -549,7 +560,7 @@ pub fn State.latest_update(self) -> Milliseconds {
 // Moves the packs to other outlets. Each is first brought up to date on its old one, or the time
 // that it has been idle would count at the new rate.
 pub fn State.plug_in(edit self, outlet: Watts) {
-  claim @outlet == outlet and identical(@rigs, old @rigs)
+  claim @saved_limit() == outlet and identical(@rigs, old @rigs)
   claim if (old self).is_valid() { @is_valid() }
   claim every id: PackId {
     if (old @packs).row(id) is some(was) {

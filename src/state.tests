@@ -151,7 +151,18 @@ test "a pack that's moved to another outlet has just the charge that the old one
   state.put(2, Controller().then_fire(1, now: 500))
   state.plug_in(each(10, 10_000))
   expect state.controller(1).pack_at(state.conditions(500)).charge == 500_000
-  expect state.controller(1).pack_at(state.conditions(501)).charge == 500_000 + state.outlet
+  expect state.controller(1).pack_at(state.conditions(501)).charge == 500_000 + state.limit()
+}
+
+test "data that has no limit is taken to have charged at 1 W, but isn't said to have had that" {
+  var state = State {}
+  state.put(1, Controller().then_set(1))
+  state.put(2, Controller().then_fire(1, now: 500))
+  expect state.saved_limit() is none
+
+  watts: Watts = each(1, 1_500, 10_000)
+  state.plug_in(watts)
+  expect state.saved_limit() == watts and state.controller(1).pack.charge == 500
 }
 
 test "the time goes on from the latest change, whichever pack had it" {
@@ -550,7 +561,7 @@ fn Hall.step(edit self, step: Step) {
     controller = @state.controller(which + 1)
     pack = controller.pack_at(@state.conditions(@now))
     expect controller.rig == @model.team_of(which).map(team => team + 1)
-    expect pack.charge == plain.charge and pack.ready_in(@state.outlet) == waits[which]
+    expect pack.charge == plain.charge and pack.ready_in(@state.limit()) == waits[which]
     expect every head in 0..4 { pack.heads[head].heat == plain.heat[head] }
     expect pack.spare.heat == plain.heat[4]
   }

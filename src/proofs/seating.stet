@@ -57,7 +57,7 @@ pub proof fn shared_outlet_gives_its_limit(state: State, id: RigId, now: Millise
 
   spec time = max(now - state.controller(lineup.packs[0]).updated_at, 0)
   claim lineup.packs.sum(pack => state.controller(pack).gain(conditions))
-    == min(state.outlet * time, lineup.packs.sum(pack => state.controller(pack).pack.shortfall()))
+    == min(state.limit() * time, lineup.packs.sum(pack => state.controller(pack).pack.shortfall()))
 
   turns_add_up(state, id, now, lineup.packs.size - 1)
 }

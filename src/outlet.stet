@@ -1,0 +1,16 @@
+// The outlets' limit, which is settled once at each start.
+import server/rules
+import ./quantities { Watts }
+import ./state { database }
+
+const default_watts = 1_500
+
+// Puts in force the limit that's given, or else the one that the data was last run with. It saves
+// only a new limit, so a full disk doesn't stop a plain restart.
+pub fn connect(given: Watts?) {
+  saved = database.state().saved_limit()
+  watts: Watts = given else saved else default_watts
+  if saved != watts {
+    database.change(rules.no_caller(), (state, _) => state.plug_in(watts))
+  }
+}
