@@ -9,7 +9,7 @@ Several packs can be fired as one rig, on one wall outlet if need be.
 It listens on 127.0.0.1 only, and has no sign-in. `--data FOLDER` is where the packs are saved
 (`data` by default), and `--outlet-watts N` is the most that each outlet gives, from 1 to 10,000. The limit
 is saved with the packs, and stays until another is given. New data gets 1,500 W, and so does older data
-that can't show what its limit was.
+that can't show what its limit was. Each start logs the limit in force, as in `outlet limit: 500 W`.
 Then, in another bash:
 
     exec 3<>/dev/udp/127.0.0.1/7400

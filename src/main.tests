@@ -154,6 +154,20 @@ test "a restart without the flag keeps a weak outlet" {
   })
 }
 
+fn logged_limits(since: scenarios.Checkpoint) -> List<Text> {
+  since.log_lines().filter(line => line.contains("outlet limit"))
+}
+
+test "new data keeps a limit of 1 W, though nothing was sent" {
+  scenarios.run(main, settings: ["--port", "8090", "--outlet-watts", "1"], () => {
+    since = checkpoint()
+    start_without_flag()
+    expect send("SET 1 1 matched 2400,0,0,0")
+      == "OK SET 1 1 out=2400,0,0,0 dumped=0 ready_ms=2400000"
+    expect logged_limits(since) == ["outlet limit: 1 W"]
+  })
+}
+
 // The lowest limit and the usual one are the likeliest to be mistaken for none.
 type Flag = absent | lowest | usual | other(Watts)
 
@@ -178,6 +192,7 @@ test "the outlet's limit is the last one that was given, however the server is r
   scenarios.run(main, autostart: false, () => {
     var limit: Watts = 1_500
     for index, session in sessions {
+      since = checkpoint()
       if session.flag.watts() is some(given) {
         limit = given
         start_with_outlet(given)
@@ -195,6 +210,8 @@ test "the outlet's limit is the last one that was given, however the server is r
         :crash => kill()
         :power_cut => power_loss()
       }
+
+      expect logged_limits(since) == ["outlet limit: {limit} W"]
     }
   })
 }

@@ -13,4 +13,6 @@ pub fn connect(given: Watts?) {
   if saved != watts {
     database.change(rules.no_caller(), (state, _) => state.plug_in(watts))
   }
+
+  Log.line("outlet limit: {watts} W")
 }
