@@ -216,3 +216,33 @@ test "a spare that's still overheated goes in, and its wait is reported and kept
     expect studio.ask("FIRE 11 9") == "OK FIRE 11 9 full out={bright} ready_ms=1667"
   }
 }
+
+fn heat_the_key(studio: Studio, pack: Int, frames: Int) {
+  for number in 1..=frames {
+    pass(2s)
+    expect studio.ask("FIRE {pack} {number}").contains(" full out={bright} ")
+  }
+}
+
+test "the status tells an overheated spare from a hotter one that's ready" {
+  sim.set_max_delay(0ms)
+  with saved_state.Store = database.open_in("data") {
+    database.change(rules.no_caller(), (state, _) => state.plug_in(1_500))
+    studio = Studio.resume(0)
+    for pack in 1..=2 {
+      expect studio.ask("SET {pack} 1 matched {bright}").starts_with("OK")
+    }
+
+    heat_the_key(studio, 1, frames: 6)
+    expect studio.ask("SWAP 1 1 1").starts_with("OK")
+    pass(20s)
+    heat_the_key(studio, 2, frames: 5)
+    expect studio.ask("SWAP 2 1 1").starts_with("OK")
+    pass(2s)
+
+    expect studio.ask("STATUS 1").ends_with(" spare_heat=10200 spare_cool_ms=42000")
+    expect studio.ask("STATUS 2").ends_with(" spare_heat=11000 spare_cool_ms=0")
+    expect studio.ask("SWAP 1 2 1") == "OK SWAP 1 2 ready_ms=42000"
+    expect studio.ask("SWAP 2 2 1") == "OK SWAP 2 2 ready_ms=0"
+  }
+}
