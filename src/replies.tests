@@ -52,6 +52,42 @@ test "the status says which head is overheated, and for how long" {
     .ends_with(" charge=1250 heat=50,13850,0,0 cool_ms=0,78500,0,0 ready_ms=78500")
 }
 
+// The sixth of these frames overheats the first head, and the fifth leaves it nearly as hot.
+type Frames = Int where 0 <= it <= 6
+
+// From when the bank is full again, until after any head has cooled.
+type Rest = Int where 250 <= it <= 80_000
+
+fn at(now: quantities.Milliseconds) -> Conditions { Conditions { now, outlet: 10_000 } }
+
+test "a spare that goes in holds frames for just as long as the status said" (
+  frames: Frames,
+  rest: Rest,
+  place: bank.HeadIndex,
+) {
+  var controller = Controller()
+
+  // These are exact, and leave a heat that isn't a whole number of milliseconds' cooling.
+  division =
+    Division.choose([2_159_784, 119_988, 119_988, 99_990]) else panic("those levels can be matched")
+  _ = controller.set(1, :matched, division, at(0))
+  for number in 1..=frames { _ = controller.trigger(number, at(250 * number)) }
+  _ = controller.swap(1, 0, at(250 * frames))
+
+  now = 250 * frames + rest
+  shown = status(controller, at(now))
+  (_, spare_cool_ms) = shown.cut_text(" spare_cool_ms=")
+  wait = spare_cool_ms?.to_int() else panic("{shown} doesn't say when the spare can fire")
+
+  _ = controller.swap(2, place, at(now))
+  if wait > 0 {
+    expect controller.trigger(7, at(now + wait - 1)) is :fresh(early)
+      and early.flash.verdict == :held(:hot)
+  }
+
+  expect controller.trigger(8, at(now + wait)) is :fresh(due) and due.flash.verdict == :full
+}
+
 test "a SHOOT's reply reads back as exactly its light" (answer: Volley) {
   reply = volley(answer)
   [word, outputs, wait] = reply.words().list()[..] else panic("there should be three parts")
