@@ -1,11 +1,7 @@
 # Notes
 
 ## Open questions
-- **Should a spare that's still overheated be able to fire?** The ticket for SWAP says that the spare
-  "goes in ready to fire", but a head that came out overheated can be swapped back in before it's down
-  to 6,000 J. Rule 4, which is SPEC.md's, wins there: the SWAP is made, the head stays dark until it
-  has cooled, and `ready_ms` counts that wait if its place is on. Any other spare goes in ready, however
-  warm. Refusing such a SWAP would keep rule 4 too, but the ticket has no error for it.
+There are none.
 
 ## Rules that must always hold
 1. Each capacitor feeds at most one head per flash, so no charge is spent twice.
@@ -26,6 +22,8 @@
 13. A repeated SWAP never swaps twice, even after a crash.
 14. A SWAP changes no pack's settings or charge, so the children before and after it are lit alike.
 15. The outlet's limit changes only when someone gives a new one.
+16. A spare that shows `spare_cool_ms=0` never holds a frame by going in, and one that shows more stays
+    dark for just that long.
 
 ## Other rules
 - "At their set levels" means within 3% of what was asked. A SET's reply confirms what each head will
@@ -39,11 +37,13 @@
 - A new pack is matched, empty and cold, with every head off. A trigger still uses up its number.
 - After a restart, even a clean one, the packs go on from the last change that was saved to any pack or
   rig, even an empty rig. The time since then is lost, so a pack may need to charge or cool again, but
-  is never ready early.
+  is never ready early. That goes for its spare too, so ask for STATUS again after a restart.
 - A new `--outlet-watts` counts from the restart, and time before it counts at the old limit. The
   server saves the new limit first, and doesn't start if it can't. Data that doesn't say what its limit
   was gets the given limit or 1,500 W, but its time before that restart counts at 1 W.
 - An overheated head that's turned off, or is the spare, doesn't hold up the others.
+- Swapping in an overheated spare is allowed. It stays dark until it's down to 6,000 J, and `ready_ms`
+  counts that wait if its place is on.
 - A spare is cold until its pack's first SWAP, even in data that was saved before there were spares.
 - In free mode, an overheated head's part of the charge stays in the bank, and counts toward the next
   frame.

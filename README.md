@@ -33,7 +33,8 @@ Then, in another bash:
   can't fire until it's down to 6,000 J.
 - **The spare** is a fifth head, cold at first, that can be swapped with any of the four. It fires at that
   place's set level, and the head that comes out becomes the spare. Each head takes its heat with it, and
-  the spare cools like the others. One that goes back in while it's overheated still has to finish cooling.
+  the spare cools like the others. One that's overheated may be swapped in, but stays dark until it's down
+  to 6,000 J.
 - **In `matched` mode,** all heads fire at their set levels or none does. **In `free` mode,** the heads
   that aren't overheated fire with whatever charge there is, in their set ratios.
 
@@ -72,7 +73,9 @@ Energy is in joules (watt-seconds), with up to three decimals, and a list has a 
   says when to retake a frame.
 - **STATUS**'s `feeds` has a character for each capacitor, from the largest: its head (1 to 4), or `-`.
   `cool_ms` is how long each overheated head still needs. Once the pack has had a SWAP,
-  ` last_swap=N spare_heat=J` follows `ready_ms`. If the pack is in a rig, the reply ends with ` rig=R`.
+  ` last_swap=N spare_heat=J spare_cool_ms=T` follows `ready_ms`. `spare_cool_ms` is how long an overheated
+  spare still needs, and is 0 for any other, however warm. If the pack is in a rig, the reply ends with
+  ` rig=R`.
 - **RIG** replaces what the rig was, and `none` empties it. OUTLET is `shared` or `separate`, and PACKS is
   one to eight different packs, joined by commas. They keep their settings, charge and heat.
 - **SHOOT**'s verdict is `full` or `held:WHY`, where WHY is as for FIRE, but of all the rig's heads. LISTS

@@ -102,6 +102,7 @@ fn swap_out_a_hot_head(studio: Studio) {
   expect studio.ask("SWAP 11 1 1") == "OK SWAP 11 1 ready_ms=1167"
   expect studio.ask("STATUS 11").ends_with(
     " charge=750 heat=0,50,0,0 cool_ms=0,0,0,0 ready_ms=1167 last_swap=1 spare_heat=13350"
+      + " spare_cool_ms=73500"
   )
   pass(1_167ms)
   expect studio.ask("FIRE 11 7") == "OK FIRE 11 7 full out={bright} ready_ms=1667"
@@ -114,14 +115,17 @@ fn repeat_the_swap(studio: Studio) {
   expect status.contains(" last_set=1 last_fire=7 ")
   expect status.ends_with(
     " charge=0 heat=2400,100,0,0 cool_ms=0,0,0,0 ready_ms=1667 last_swap=1 spare_heat=13233.3"
+      + " spare_cool_ms=72333"
   )
 }
 
 fn swap_the_head_back_in(studio: Studio) {
   pass(100s)
   expect studio.ask("SWAP 11 5 1") == "OK SWAP 11 5 ready_ms=0"
-  expect studio.ask("STATUS 11")
-    .ends_with(" charge=2500 heat=3233.3,0,0,0 cool_ms=0,0,0,0 ready_ms=0 last_swap=5 spare_heat=0")
+  expect studio.ask("STATUS 11").ends_with(
+    " charge=2500 heat=3233.3,0,0,0 cool_ms=0,0,0,0 ready_ms=0 last_swap=5 spare_heat=0"
+      + " spare_cool_ms=0"
+  )
   expect studio.ask("SWAP 11 1 1") == "ERR SWAP 11 1 stale"
   expect studio.ask("FIRE 11 8") == "OK FIRE 11 8 full out={bright} ready_ms=1667"
 }
@@ -134,7 +138,7 @@ fn swap_before_any_settings(studio: Studio) {
   expect studio.ask("SWAP 14 1 4") == "OK SWAP 14 1 ready_ms=0"
   status = studio.ask("STATUS 14")
   expect status.contains(" last_set=0 last_fire=0 ")
-  expect status.ends_with(" ready_ms=0 last_swap=1 spare_heat=0")
+  expect status.ends_with(" ready_ms=0 last_swap=1 spare_heat=0 spare_cool_ms=0")
   expect studio.ask("STATUS 15").ends_with(" ready_ms=0")
 }
 
@@ -187,7 +191,8 @@ test "a day with rigs and spare heads goes as the owner wrote it out" {
     studio = Studio.resume(database.state().latest_update())
     expect studio.ask("SWAP 13 1 1") == "OK SWAP 13 1 ready_ms=1400 repeat"
     expect studio.ask("STATUS 13").ends_with(
-      " charge=0 heat=2400,0,0,0 cool_ms=0,0,0,0 ready_ms=2600 last_swap=1 spare_heat=12840 rig=4"
+      " charge=0 heat=2400,0,0,0 cool_ms=0,0,0,0 ready_ms=2600 last_swap=1 spare_heat=12840"
+        + " spare_cool_ms=68400 rig=4"
     )
   }
 }
@@ -209,6 +214,7 @@ test "a spare that's still overheated goes in, and its wait is reported and kept
     studio = Studio.resume(database.state().latest_update())
     expect studio.ask("STATUS 11").ends_with(
       " heat=400,11233.3,0,0 cool_ms=0,52333,0,0 ready_ms=52333 last_swap=2 spare_heat=0"
+        + " spare_cool_ms=0"
     )
     pass(52_332ms)
     expect studio.ask("FIRE 11 8") == "OK FIRE 11 8 held:hot out=0,0,0,0 ready_ms=1"

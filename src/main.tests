@@ -676,7 +676,7 @@ fn with_warm_head(scenario: fn()) {
 // Whether pack 1's warm head is the spare. If it isn't, it has to be in one of the four places.
 fn is_warm_head_out() -> Bool {
   status = send("STATUS 1", "desk")
-  is_out = status.contains(" spare_heat=") and not status.ends_with(" spare_heat=0")
+  is_out = status.contains(" spare_heat=") and not status.contains(" spare_heat=0 ")
   expect status.contains(" charge=2400 ") and status.contains(" heat=0,0,0,0 ") == is_out
   is_out
 }
@@ -707,7 +707,7 @@ test "a SHOOT that races a SWAP is lit as ever, and heats the head that was in p
     expect shot == full_volley and swapped.starts_with("OK SWAP 1 1 ")
     status = send("STATUS 1")
     was_swap_first = swapped == first_swap
-    expect status.ends_with(" spare_heat=0 rig=1") == was_swap_first
+    expect status.ends_with(" spare_heat=0 spare_cool_ms=0 rig=1") == was_swap_first
     expect status.contains(" heat=0,") == not was_swap_first
   })
 }

@@ -31,6 +31,7 @@ pub fn status(controller: Controller, conditions: Conditions) -> Text {
   ]
   if controller.changeover is some(latest) {
     fields.push("last_swap={latest.number} spare_heat={joules(pack.spare.heat)}")
+    fields.push("spare_cool_ms={pack.spare.ready_in()}")
   }
 
   if controller.rig is some(rig) { fields.push("rig={rig}") }
