@@ -3,6 +3,8 @@ import sim
 import system { FakeDisk }
 import tasks
 import server/saved_state
+import ./outlet
+import ./quantities { Watts }
 
 with Fs, Disk, FileInfo, FileControl = FakeDisk.new()
 
@@ -159,10 +161,92 @@ fn swap_in_a_rig(studio: Studio) {
   expect studio.ask("SHOOT 4 7") == "OK SHOOT 4 7 {light} ready_ms=2600"
 }
 
+fn heat_the_key(studio: Studio, pack: Int, frames: Int) {
+  for number in 1..=frames {
+    pass(2s)
+    expect studio.ask("FIRE {pack} {number}").contains(" full out={bright} ")
+  }
+}
+
+fn swap_in_an_overheated_spare(studio: Studio) {
+  expect studio.ask("SET 16 1 matched {bright}").starts_with("OK")
+  heat_the_key(studio, 16, frames: 6)
+  expect studio.ask("SWAP 16 1 1").starts_with("OK")
+  expect studio.ask("STATUS 16")
+    .ends_with(" ready_ms=1667 last_swap=1 spare_heat=13400 spare_cool_ms=74000")
+  pass(24s)
+  expect studio.ask("STATUS 16")
+    .ends_with(" ready_ms=0 last_swap=1 spare_heat=11000 spare_cool_ms=50000")
+  expect studio.ask("SWAP 16 2 1") == "OK SWAP 16 2 ready_ms=50000"
+  expect studio.ask("FIRE 16 7") == "OK FIRE 16 7 held:hot out=0,0,0,0 ready_ms=50000"
+  expect studio.ask("STATUS 16")
+    .ends_with(" cool_ms=50000,0,0,0 ready_ms=50000 last_swap=2 spare_heat=0 spare_cool_ms=0")
+}
+
+fn wait_for_the_spare(studio: Studio) {
+  expect studio.ask("SWAP 16 3 1") == "OK SWAP 16 3 ready_ms=0"
+  pass(49_999ms)
+  expect studio.ask("STATUS 16").ends_with(" spare_heat=6000.1 spare_cool_ms=1")
+  pass(1ms)
+  expect studio.ask("STATUS 16").ends_with(" spare_heat=6000 spare_cool_ms=0")
+  expect studio.ask("SWAP 16 4 1") == "OK SWAP 16 4 ready_ms=0"
+  expect studio.ask("FIRE 16 8") == "OK FIRE 16 8 full out={bright} ready_ms=1667"
+}
+
+fn swap_in_a_warm_spare(studio: Studio) {
+  expect studio.ask("SET 17 1 matched {bright}").starts_with("OK")
+  expect studio.ask("RIG 5 1 separate 17").starts_with("OK")
+  heat_the_key(studio, 17, frames: 5)
+  expect studio.ask("SWAP 17 1 1").starts_with("OK")
+  pass(2s)
+  expect studio.ask("STATUS 17")
+    .ends_with(" ready_ms=0 last_swap=1 spare_heat=11000 spare_cool_ms=0 rig=5")
+  expect studio.ask("SWAP 17 2 1") == "OK SWAP 17 2 ready_ms=0"
+  expect studio.ask("STATUS 15").ends_with(" ready_ms=0")
+}
+
+fn fire_after_a_refusal(studio: Studio) {
+  expect studio.ask("SET 18 1 matched 800,400,200,100").starts_with("OK")
+  expect studio.ask("SET 18 2 matched 808,797,797,114") == "ERR SET 18 2 unmatchable"
+  pass(1s)
+  expect studio.ask("FIRE 18 1") == "OK FIRE 18 1 full out=800,400,200,100 ready_ms=1000"
+}
+
+// Cuts the power, starts again as main does, and answers one request after this pause. main.tests
+// checks what a start logs.
+fn ask_after_restart(given: Watts?, request: Str, pause: Duration = 0s) -> Text {
+  Disk.restart(0)
+  with saved_state.Store = database.open_in("data") {
+    outlet.connect(given)
+    studio = Studio.resume(database.state().latest_update())
+    pass(pause)
+    studio.ask(request)
+  }
+}
+
+fn keep_a_weak_outlet() {
+  expect ask_after_restart(500, "SET 19 1 matched 2400,0,0,0")
+    == "OK SET 19 1 out=2400,0,0,0 dumped=0 ready_ms=4800"
+  expect ask_after_restart(none, "STATUS 19").ends_with(" ready_ms=4800")
+  expect ask_after_restart(none, "FIRE 19 1", pause: 1_700ms)
+    == "OK FIRE 19 1 held:charging out=0,0,0,0 ready_ms=3100"
+}
+
+fn change_the_outlet_twice() {
+  charged = " charge=850 heat=0,0,0,0 cool_ms=0,0,0,0"
+  for given in [some(1), none] {
+    expect ask_after_restart(given, "STATUS 19").ends_with("{charged} ready_ms=1550000")
+  }
+
+  for given in [some(1_500), none] {
+    expect ask_after_restart(given, "STATUS 19").ends_with("{charged} ready_ms=1034")
+  }
+}
+
 test "a day with rigs and spare heads goes as the owner wrote it out" {
   sim.set_max_delay(0ms)  // Time passes only where a case says so.
   with saved_state.Store = database.open_in("data") {
-    database.change(rules.no_caller(), (state, _) => state.plug_in(1_500))
+    outlet.connect(1_500)
     studio = Studio.resume(0)
     share_an_outlet(studio)
     hold_and_retake(studio)
@@ -194,13 +278,21 @@ test "a day with rigs and spare heads goes as the owner wrote it out" {
       " charge=0 heat=2400,0,0,0 cool_ms=0,0,0,0 ready_ms=2600 last_swap=1 spare_heat=12840"
         + " spare_cool_ms=68400 rig=4"
     )
+
+    swap_in_an_overheated_spare(studio)
+    wait_for_the_spare(studio)
+    swap_in_a_warm_spare(studio)
+    fire_after_a_refusal(studio)
   }
+
+  keep_a_weak_outlet()
+  change_the_outlet_twice()
 }
 
 test "a spare that's still overheated goes in, and its wait is reported and kept" {
   sim.set_max_delay(0ms)
   with saved_state.Store = database.open_in("data") {
-    database.change(rules.no_caller(), (state, _) => state.plug_in(1_500))
+    outlet.connect(1_500)
     studio = Studio.resume(0)
     swap_out_a_hot_head(studio)
 
@@ -223,17 +315,10 @@ test "a spare that's still overheated goes in, and its wait is reported and kept
   }
 }
 
-fn heat_the_key(studio: Studio, pack: Int, frames: Int) {
-  for number in 1..=frames {
-    pass(2s)
-    expect studio.ask("FIRE {pack} {number}").contains(" full out={bright} ")
-  }
-}
-
 test "the status tells an overheated spare from a hotter one that's ready" {
   sim.set_max_delay(0ms)
   with saved_state.Store = database.open_in("data") {
-    database.change(rules.no_caller(), (state, _) => state.plug_in(1_500))
+    outlet.connect(1_500)
     studio = Studio.resume(0)
     for pack in 1..=2 {
       expect studio.ask("SET {pack} 1 matched {bright}").starts_with("OK")
