@@ -90,6 +90,14 @@ at the end. A retake needs a new N.
 Each rig counts RIG like SET and SHOOT like FIRE, apart from its packs' numbers. It keeps its numbers and
 replies when it's changed or emptied.
 
+**Retake any frame whose reply is late, with a new N, whatever its verdict.** A request doesn't say when it
+was sent, so the verdict of a FIRE or a SHOOT describes the moment when the server takes it. That can be
+seconds after the picture. Once 1,000 requests are waiting for a slow or stalled disk, resends included,
+the rest wait unread, whichever pack they're for. It's also late if the server is overloaded or paused, or
+if the first copy was lost and a resend is taken instead. A pack that wasn't ready for the picture may be
+ready by then, so it fires and is called `full`. A client can't tell that from a flash that was on time and
+only answered late.
+
 | Error | Meaning |
 |-|-|
 | `ERR SET PACK N unmatchable` | No division comes within 3%. The levels are too much for the bank, or too far apart. About 260 to 1 is the widest for two heads, but with four a few are refused at 15 to 1, such as `600,600,40,43`. Nothing changed. |

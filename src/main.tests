@@ -473,6 +473,28 @@ test "a trigger is answered even if its save outlasts the request's time limit" 
   })
 }
 
+test "a trigger that waits behind 1,000 others is judged when it's taken, and not when it's sent" {
+  with_server(() => {
+    start_with_outlet(500)
+    expect send("SET 1 1 matched 2400,0,0,0").ends_with(" ready_ms=4800")
+    set_disk_fault(:slow(8s))
+    waiting = each(999, 1_000)
+    (_, reply) = tasks.all(
+      () => tasks.map_index(25, other => {
+        for _ in other..waiting by 25 {
+          _ = send("FIRE {2 + other} 1", "other-{other}", patience: 50ms)
+        }
+      }),
+      () => {
+        wait(2_400ms)
+        send("FIRE 1 1", patience: 1m)
+      },
+    )
+    verdict = if waiting == 1_000 { "full" } else { "held:charging" }
+    expect reply.starts_with("OK FIRE 1 1 {verdict} ")
+  })
+}
+
 // Sends a request that takes this long to sync, and meanwhile may tell the server to stop.
 fn send_to_slow_disk(request: Str, delay: Duration, is_stopped: Bool) -> Text {
   set_disk_fault(:slow(delay))
