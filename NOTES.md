@@ -5,7 +5,8 @@ There are none.
 
 ## Rules that must always hold
 1. Each capacitor feeds at most one head per flash, so no charge is spent twice.
-2. A repeated trigger never fires twice, even after a crash.
+2. A repeated trigger never fires twice, even after a crash. This rule and the others rely on the saved
+   data being kept whole (README.md, "Looking after the data").
 3. In matched mode, all heads fire at their set levels or none does.
 4. An overheated head must cool before it fires again, wherever a SWAP has put it.
 5. A pack never charges faster than its outlet allows.

@@ -108,6 +108,31 @@ only answered late.
 
 A datagram that's too long, or doesn't begin with one of these commands, gets no reply.
 
+## Looking after the data
+The data folder is the server's only memory of which numbers have been used. **If data is lost, a trigger
+or a SHOOT that was answered can fire again,** and a SWAP can swap again. Settings, heat and the outlet's
+limit go back too. There are two kinds of loss that don't stop the server from starting:
+
+1. **The saved log (`state.0` or `state.1`) is cut short after a kill or a power failure,** as by a bad
+   copy. That looks like a write that never finished, so the server starts without the changes that were cut
+   off, even with `DATA_THERE=1`. It logs `journal: state has … valid bytes. The … bytes after them weren't
+   complete lines, so they're being removed`, as it may after a crash that lost nothing. If the cut falls
+   between two lines, it logs nothing about it.
+2. **The folder is missing or empty,** as with a mistyped `--data`. The server starts with every number
+   forgotten, and at 1,500 W unless it's given a limit. It logs `WARNING: the data folder has no store, so
+   the server is starting with no data`.
+
+**Set `DATA_THERE=1`** in the server's environment for every start but the first. It then refuses to start
+without the data: it logs `DATA_THERE: it's set, but the data folder doesn't contain a store`, and exits
+with code 2.
+
+**To copy the data safely,** stop the server with SIGTERM, and wait for it to exit with code 0. If it was
+killed, start it on the original folder and stop it that way first. Then copy the whole folder, as with
+`cp -a data copy`, and check it with `diff -r data copy`. A clean stop records the log's length in
+`state.end`, so a server refuses a copy that's cut short. It logs that the journal `is cut short` or
+`is damaged`, and exits with code 4. Copy it again, and don't remove `state.end`. Even a whole copy knows
+only what happened before it was made, and nothing in the log says that it's out of date.
+
 ## What's proved
 **Of one pack,** whatever requests reach it, and in whatever order:
 - Each capacitor feeds at most one head. No head gets more than its own capacitors hold, and the light

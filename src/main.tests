@@ -543,6 +543,52 @@ test "however slow the disk, a change that has begun is answered truly" (
   })
 }
 
+// ## Lost data
+
+test "a server that has no data starts afresh with a warning, unless it's told to expect some" {
+  scenarios.run(main, autostart: false, settings: ["--port", "8090"], () => {
+    refused = checkpoint()
+    start(["DATA_THERE=1"])
+    expect refused.exit_codes() == [2] and send("STATUS 1") == ""
+    expect refused.was_logged("DATA_THERE: it's set, but the data folder doesn't contain a store")
+
+    afresh = checkpoint()
+    start(["DATA_THERE="])
+    expect send("SET 1 1 matched 2400,0,0,0", "desk")
+      == "OK SET 1 1 out=2400,0,0,0 dumped=0 ready_ms=1600"
+    expect afresh.was_logged("WARNING: the data folder has no store")
+    expect logged_limits(afresh) == ["outlet limit: 1500 W"]
+
+    start(["DATA_THERE=1"])
+    expect send("STATUS 1", "desk").contains(" last_set=1 ")
+  })
+}
+
+fn read_log() -> List<u8> {
+  scenarios.read_file_bytes("data/state.1") else panic("there should be a log")
+}
+
+test "a log that's cut short forgets triggers after a kill, and is refused after a shutdown" {
+  with_charged_pack(() => {
+    // The log has room at its end, which is filled with zeros.
+    end_of_settings = read_log().find_last('\n') else panic("the log should have lines")
+    expect send("FIRE 1 1") == full_frame
+    was_killed = each(true, false)
+    if was_killed { kill() } else { send_sigterm() }
+    scenarios.write_file("data/state.1", read_log()[..end_of_settings + 20])
+
+    since = checkpoint()
+    start(["DATA_THERE=1"])
+    if was_killed {
+      wait(1s)
+      expect send("FIRE 1 1") == full_frame
+      expect since.was_logged("weren't complete lines, so they're being removed")
+    } else {
+      expect since.exit_codes() == [4] and since.was_logged("is cut short")
+    }
+  })
+}
+
 // ## Rigs
 
 test "a rig is made, survives a power failure, and is emptied" {
