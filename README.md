@@ -100,13 +100,19 @@ only answered late.
 
 | Error | Meaning |
 |-|-|
-| `ERR SET PACK N unmatchable` | No division comes within 3%. The levels are too much for the bank, or too far apart. About 260 to 1 is the widest for two heads, but with four a few are refused at 15 to 1, such as `600,600,40,43`. Nothing changed. |
+| `ERR SET PACK N unmatchable` | No division comes within 3%. The levels are too much for the bank, too far apart, or some of each. Nothing changed. |
 | `ERR RIG R N taken` | One of the packs is in another rig. Nothing changed, and N can be used again. |
 | `ERR … N stale` | The number isn't new, and this isn't a repeat that's remembered. Nothing changed. |
 | `ERR … N retry` | Saving failed, so it may or may not have happened. Send it again with the same N. |
 | `ERR malformed` | The command's arguments are wrong. Nothing changed. |
 
 A datagram that's too long, or doesn't begin with one of these commands, gets no reply.
+
+**Check every SET's reply, since a pack that refuses new levels goes on firing `full` at its old ones.**
+The ratio alone doesn't say whether levels can be matched, and a nearly full bank is stricter.
+`808,797,797,114` is only about 7 to 1, and its 2,516 J would fit in the bank, but it's `unmatchable`. With
+more room, `600,600,40,43` is refused at 15 to 1, and two heads can't be more than about 260 to 1 apart.
+These are examples of refusals, and don't mark out a safe range.
 
 ## Looking after the data
 The data folder is the server's only memory of which numbers have been used. **If data is lost, a trigger

@@ -76,6 +76,12 @@ test "two weak heads that are nearly alike can need more capacitors than the str
   expect outputs(levels) is none and not has_division(levels)
 }
 
+test "a nearly full bank refuses levels that are only 7 to 1, and takes them at half the power" {
+  levels: Levels = [808_000, 797_000, 797_000, 114_000]
+  expect outputs(levels) is none and not has_division(levels)
+  expect outputs([404_000, 398_500, 398_500, 57_000]) is not none
+}
+
 test "any four levels in thirds of a stop, within four stops of 600 J, are matched" {
   thirds = List
     .filled_by(13, step => 600_000.0 / F64(2).pow(F64(step) / 3.0))
