@@ -156,6 +156,8 @@ only what happened before it was made, and nothing in the log says that it's out
 - A SWAP exchanges the spare with the head that it names, and leaves the other heads, the settings, the
   charge and the pack's turn at its outlet alone. Unless one of the two heads is overheated, the next
   frame is lit just as it would have been without the SWAP. A spare that isn't overheated adds no wait.
+- A spare that goes into a ready pack, in a place that's on, stays dark for just as long as it still had to
+  cool, if nothing else changes meanwhile. From then on the next frame is full.
 - Over any run of requests, a pack gives no more light than it began with and its outlet could supply.
   Charge leaves the bank only as light, or as a surplus that a SET reports.
 - No head is ever brighter than its set level, and in a weak frame the heads that fire keep their ratios.
@@ -195,6 +197,8 @@ an earlier pack takes a shared outlet back, or if the server restarts.
   put into words. Errors aren't saved.
 - A restart takes up the time from the latest change to any pack or rig. When `--outlet-watts` changes,
   each pack starts with just the charge that the old limit had given it by then.
+- No request changes the outlet's limit. A start changes it only to the one that's given, or to 1,500 W if
+  none is given and the data has none.
 
 **Where the proofs stop.** They cover what a pack or a rig does with a request that reaches it, and not
 that the server passes every request on. They take the store's word that it keeps what it has saved on
@@ -207,11 +211,12 @@ when it starts.
   whole through races, crashes, power failures and a failing disk. That a SET or a trigger is answered
   however slow the disk is, even in a shutdown.
 - That the clock runs at the real rate and ignores the date, and that a restart with another
-  `--outlet-watts` puts the new limit in force.
+  `--outlet-watts` puts the new limit in force. That each start logs the limit.
+- That a trigger can be taken late, and what a start does with data that's missing or cut short.
 - That every well-formed request is passed on to its pack or rig, and gets an error, such as
   `unmatchable` or `retry`, only when it should.
 - The text of requests and replies, including the word `repeat`, and sending each reply to its client.
-- What STATUS and RIGSTATUS say.
+- What STATUS and RIGSTATUS say, including that `spare_cool_ms` is the wait that the spare has.
 - That of equally close divisions, the one with the highest voltage is chosen.
 - Whole shoots of packs and of rigs against plain models, two packs through generated restarts, and the
   built server with all 1,000 packs and all 1,000 rigs in use.
@@ -221,5 +226,6 @@ In src/, each of these builds on the ones before it: `bank` (capacitors and swit
 (matching levels), `head` (heat), `pack` (charge, flashes and the spare), `controller` (numbered
 requests), `lineup` (taking turns and firing together) and `rig` (a rig's numbered requests). None of them
 waits or reads a clock. Around them are `requests` and `replies` (the text), `state` (what's saved, and its
-rules), `studio` (the time), `commands` and `main` (the socket). `runs` has only proofs, about whole runs of
-requests, and `proofs/seating` has those about which rig a pack is in, and its turn.
+rules), `studio` (the time), `outlet` (the limit at a start), `commands` and `main` (the socket). `runs` has
+only proofs, about whole runs of requests, and `proofs/seating` has those about which rig a pack is in, and
+its turn.

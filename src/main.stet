@@ -36,6 +36,9 @@ claim never uses rig.Rig.shoot except [state.State.shoot]
 claim never uses pack.Pack.swap except [controller.Controller.swap]
 claim never uses controller.Controller.swap except [state.State.swap]
 
+// Only a start can change the outlet's limit.
+claim never uses state.State.plug_in except [outlet.connect]
+
 const host: Host = "127.0.0.1"
 const max_datagram_size = 512
 const request_timeout = 10s
@@ -98,6 +101,10 @@ fn main() -> u8 {
   // The time goes on from the last change that was saved.
   claim before Studio.resume(at) {
     any state.State.latest_update(_) returned latest { latest == at }
+  }
+
+  claim before outlet.connect(given) {
+    any cli.read<Options>(_, _, _, _, _) returned options { options.outlet_watts == given }
   }
 
   system.private_file_modes()  // so that this machine's other users can't read what it saves

@@ -130,6 +130,31 @@ fn fire_alike(edit one: Pack, edit other: Pack) -> Bool {
   one.fire().outputs == other.fire().outputs
 }
 
+// A spare that's swapped into a pack which is otherwise ready holds its frames for just the wait
+// that the spare had, and then lets it give its set levels.
+pub fn spare_waits_as_it_said(
+  take controller: Controller,
+  number: Number,
+  place: HeadIndex,
+  at_swap: Conditions,
+  now: Milliseconds,
+) -> Bool {
+  require now >= at_swap.now >= controller.updated_at
+  claim result
+
+  before = controller.pack_at(at_swap)
+  if before.obstacle() is not none or before.division.levels[place] == 0 { return true }
+  if controller.swap(number, place, at_swap) is not :fresh(_) { return true }
+
+  var pack = controller.pack_at(Conditions { ..at_swap, now })
+  flash = pack.fire()
+  if now - at_swap.now < before.spare.ready_in() {
+    flash.outputs[place] == 0
+  } else {
+    flash.verdict is :full
+  }
+}
+
 pub type Place = Int where 0 <= it <= spare_place
 
 fn head_in(controller: Controller, place: Place) -> Head {

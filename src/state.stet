@@ -294,6 +294,10 @@ pub fn State.set(
       and saved.pack.division.levels == division.levels
   }
 
+  claim every pack: PackId {
+    keeps_charge((old self).controller(pack), @controller(pack), @limit())
+  }
+
   claim identical(self, State { ..old self, packs: @packs })
   claim @only_rested_beside(old self, id, (old self).controller(id).rig, now)
   claim if result is not :fresh(_) { identical(self, old self) }
