@@ -211,7 +211,8 @@ when it starts.
   whole through races, crashes, power failures and a failing disk. That a SET or a trigger is answered
   however slow the disk is, even in a shutdown.
 - That the clock runs at the real rate and ignores the date, and that a restart with another
-  `--outlet-watts` puts the new limit in force. That each start logs the limit.
+  `--outlet-watts` puts the new limit in force. That each start logs the limit, and that data from earlier
+  builds keeps the one that it saved.
 - That a trigger can be taken late, and what a start does with data that's missing or cut short.
 - That every well-formed request is passed on to its pack or rig, and gets an error, such as
   `unmatchable` or `retry`, only when it should.

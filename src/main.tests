@@ -168,6 +168,24 @@ test "new data keeps a limit of 1 W, though nothing was sent" {
   })
 }
 
+// Each is the state.1 of an earlier build that set pack 1, took its first trigger and was killed.
+// The last was run at 500 W, by a build that didn't save its limit.
+const old_log_at_1_watt: [u8] = embed "old_data/at_1_watt.bin"
+const old_log_at_500_watts: [u8] = embed "old_data/at_500_watts.bin"
+const old_log_with_no_limit: [u8] = embed "old_data/no_limit.bin"
+
+test "older data keeps its limit, and gets 1,500 W only if it can't show what that was" {
+  (log, limit) =
+    each((old_log_at_1_watt, 1), (old_log_at_500_watts, 500), (old_log_with_no_limit, 1_500))
+  scenarios.run(main, autostart: false, () => {
+    scenarios.write_file("data/state.0", "\n{"-".repeat(62)}\n")
+    scenarios.write_file("data/state.1", log)
+    start_without_flag()
+    expect send("FIRE 1 1").ends_with(" repeat")
+    expect send("SET 2 1 matched 2400,0,0,0").ends_with(" ready_ms={2_400_000 / limit}")
+  })
+}
+
 // The lowest limit and the usual one are the likeliest to be mistaken for none.
 type Flag = absent | lowest | usual | other(Watts)
 
