@@ -1,7 +1,10 @@
 # Notes
 
 ## Open questions
-There are none.
+- **Should rule 16 hold across a restart?** A restart loses the time since the last saved change, as the
+  owner has accepted. So a spare that showed `spare_cool_ms=0` just before one can be overheated again
+  after it, and STATUS then says so. To prevent that, the server would have to save the time while it's
+  idle or on STATUS, which no ticket has asked for.
 
 ## Rules that must always hold
 1. Each capacitor feeds at most one head per flash, so no charge is spent twice.
@@ -24,7 +27,7 @@ There are none.
 14. A SWAP changes no pack's settings or charge, so the children before and after it are lit alike.
 15. The outlet's limit changes only when someone gives a new one.
 16. A spare that shows `spare_cool_ms=0` never holds a frame by going in, and one that shows more stays
-    dark for just that long.
+    dark for just that long, unless the server restarts in between.
 
 ## Other rules
 - "At their set levels" means within 3% of what was asked. A SET's reply confirms what each head will
@@ -38,7 +41,7 @@ There are none.
 - A new pack is matched, empty and cold, with every head off. A trigger still uses up its number.
 - After a restart, even a clean one, the packs go on from the last change that was saved to any pack or
   rig, even an empty rig. The time since then is lost, so a pack may need to charge or cool again, but
-  is never ready early. That goes for its spare too, so ask for STATUS again after a restart.
+  is never ready early.
 - A new `--outlet-watts` counts from the restart, and time before it counts at the old limit. The
   server saves the new limit first, and doesn't start if it can't. Data that doesn't say what its limit
   was gets the given limit or 1,500 W, but its time before that restart counts at 1 W.

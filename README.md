@@ -74,8 +74,8 @@ Energy is in joules (watt-seconds), with up to three decimals, and a list has a 
 - **STATUS**'s `feeds` has a character for each capacitor, from the largest: its head (1 to 4), or `-`.
   `cool_ms` is how long each overheated head still needs. Once the pack has had a SWAP,
   ` last_swap=N spare_heat=J spare_cool_ms=T` follows `ready_ms`. `spare_cool_ms` is how long an overheated
-  spare still needs, and is 0 for any other, however warm. If the pack is in a rig, the reply ends with
-  ` rig=R`.
+  spare still needs, and is 0 for any other, however warm. Ask again after a restart, which can lose some
+  cooling. If the pack is in a rig, the reply ends with ` rig=R`.
 - **RIG** replaces what the rig was, and `none` empties it. OUTLET is `shared` or `separate`, and PACKS is
   one to eight different packs, joined by commas. They keep their settings, charge and heat.
 - **SHOOT**'s verdict is `full` or `held:WHY`, where WHY is as for FIRE, but of all the rig's heads. LISTS
@@ -134,10 +134,10 @@ with code 2.
 
 **To copy the data safely,** stop the server with SIGTERM, and wait for it to exit with code 0. If it was
 killed, start it on the original folder and stop it that way first. Then copy the whole folder, as with
-`cp -a data copy`, and check it with `diff -r data copy`. A clean stop records the log's length in
-`state.end`, so a server refuses a copy that's cut short. It logs that the journal `is cut short` or
-`is damaged`, and exits with code 4. Copy it again, and don't remove `state.end`. Even a whole copy knows
-only what happened before it was made, and nothing in the log says that it's out of date.
+`cp -a data copy`, and check it with `diff -r data copy`. If a copy that was made after a clean stop is cut
+short, the server refuses it. It logs that the journal `is cut short` or `is damaged`, and exits with code 4.
+Copy it again, and don't remove `state.end` to get past that. Even a whole copy knows only what happened
+before it was made, and nothing in the log says that it's out of date.
 
 ## What's proved
 **Of one pack,** whatever requests reach it, and in whatever order:

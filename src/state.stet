@@ -26,6 +26,7 @@ pub type State {
   // Nor has a rig.
   rigs: store.Table<RigId, Rig> = store.Table(max_rows: rig_count),
 
+  // `saved_limit` and `limit` say what this means.
   outlet: SavedWatts = 0,
 }
 
