@@ -36,6 +36,17 @@ fn Server.ask(edit self, request: Str) -> Text {
 
 fn pass(time: Duration) { _ = tasks.sleep(time) }
 
+const bright = "2400,100,0,0"
+
+// Fires a pack that's set to these levels every 2 s. The sixth frame overheats its key, which is
+// the first head.
+fn heat_the_key(edit server: Server, pack: Int, frames: Int, levels: Str = bright) {
+  for number in 1..=frames {
+    pass(2s)
+    expect server.ask("FIRE {pack} {number}").contains(" full out={levels} ")
+  }
+}
+
 // ## Rigs
 
 const first_hold = "OK SHOOT 1 1 held:charging out=0,0,0,0;0,0,0,0 ready_ms=300"
@@ -141,9 +152,24 @@ test "a hot head holds its rig until it's turned off, and a restart remembers th
     == "OK RIGSTATUS 3 last_rig=1 last_shoot=8 outlet=shared packs=5,6,7 ready_ms=400"
 }
 
-// ## Spare heads
+// Pack 21 is empty and overheated, and shares rig 6's outlet with pack 22, which is behind it.
+fn wait_behind_a_hot_pack(edit server: Server) {
+  expect server.ask("SET 21 1 matched 2400,0,0,0").starts_with("OK")
+  heat_the_key(edit server, 21, frames: 6, levels: "2400,0,0,0")
+  expect server.ask("SET 22 1 matched 600,150,0,0").starts_with("OK")
+  expect server.ask("RIG 6 1 shared 21,22") == "OK RIG 6 1 ready_ms=74000"
+  expect server.ask("STATUS 22").ends_with(" ready_ms=2100 rig=6")
+  pass(2_100ms)
+  expect server.ask("SHOOT 6 1") == "OK SHOOT 6 1 held:hot out=0,0,0,0;0,0,0,0 ready_ms=71900"
+  expect server.ask("FIRE 22 1") == "OK FIRE 22 1 full out=600,150,0,0 ready_ms=500"
+}
 
-const bright = "2400,100,0,0"
+test "a pack takes its turn at a shared outlet, though it's too hot to fire" {
+  var server = start()
+  wait_behind_a_hot_pack(edit server)
+}
+
+// ## Spare heads
 
 fn swap_out_a_hot_head(edit server: Server) {
   expect server.ask("SET 11 1 matched {bright}").starts_with("OK")
@@ -244,13 +270,6 @@ test "a spare that's still overheated goes in, and its wait is reported and kept
   expect server.ask("FIRE 11 9") == "OK FIRE 11 9 full out={bright} ready_ms=1667"
 }
 
-fn heat_the_key(edit server: Server, pack: Int, frames: Int) {
-  for number in 1..=frames {
-    pass(2s)
-    expect server.ask("FIRE {pack} {number}").contains(" full out={bright} ")
-  }
-}
-
 test "an overheated spare holds frames for as long as the status says, to the millisecond" {
   var server = start()
   expect server.ask("SET 16 1 matched {bright}").starts_with("OK")
@@ -307,7 +326,31 @@ test "the status tells an overheated spare from a hotter one that's ready" {
   expect server.ask("SWAP 2 2 1") == "OK SWAP 2 2 ready_ms=0"
 }
 
-// ## Refusals
+test "the spare gets the charge that a hot head left in a free pack" {
+  var server = start()
+  expect server.ask("SET 20 1 free {bright}").starts_with("OK")
+  heat_the_key(edit server, 20, frames: 6)
+  pass(2s)
+  expect server.ask("FIRE 20 7") == "OK FIRE 20 7 weak:hot out=0,100,0,0 ready_ms=72000"
+  expect server.ask("STATUS 20")
+    .ends_with(" charge=2400 heat=13200,100,0,0 cool_ms=72000,0,0,0 ready_ms=72000")
+  expect server.ask("SWAP 20 1 1") == "OK SWAP 20 1 ready_ms=67"
+  pass(67ms)
+  expect server.ask("FIRE 20 8") == "OK FIRE 20 8 full out={bright} ready_ms=1667"
+}
+
+test "a restart loses the cooling that a spare has had since the last change" {
+  var server = start(1_500)
+  wait_behind_a_hot_pack(edit server)
+  expect server.ask("SWAP 21 1 1") == "OK SWAP 21 1 ready_ms=0"
+  pass(71_900ms)
+  expect server.ask("STATUS 21").ends_with(" spare_heat=6000 spare_cool_ms=0 rig=6")
+
+  server = restart(server)
+  expect server.ask("STATUS 21").ends_with(" spare_heat=13190 spare_cool_ms=71900 rig=6")
+}
+
+// ## Refusals and repeats
 
 test "a pack that refuses new levels goes on firing at its old ones" {
   var server = start()
@@ -315,6 +358,29 @@ test "a pack that refuses new levels goes on firing at its old ones" {
   expect server.ask("SET 18 2 matched 808,797,797,114") == "ERR SET 18 2 unmatchable"
   pass(1s)
   expect server.ask("FIRE 18 1") == "OK FIRE 18 1 full out=800,400,200,100 ready_ms=1000"
+}
+
+test "a refused SET leaves its number free, and a repeat has to ask for the same levels" {
+  var server = start()
+  confirmation = "OK SET 23 1 out=765.072,765.072,765.072,198.72 dumped=0 ready_ms=1663"
+  expect server.ask("SET 23 1 matched 2000,1,0,0") == "ERR SET 23 1 unmatchable"
+  expect server.ask("SET 23 1 matched 780,780,780,195") == confirmation
+  expect server.ask("SET 23 1 matched 780.0,780,780,195.000") == "{confirmation} repeat"
+  expect server.ask("SET 23 1 matched 765.072,765.072,765.072,198.72") == "ERR SET 23 1 stale"
+}
+
+test "a pack that has had the highest trigger takes no other, but still fires with its rig" {
+  var server = start()
+  last_trigger = "FIRE 24 9223372036854775807"
+  frame = "full out=600,150,0,0 ready_ms=500"
+  expect server.ask("SET 24 1 matched 600,150,0,0").starts_with("OK")
+  expect server.ask("RIG 7 1 separate 24").starts_with("OK")
+  pass(500ms)
+  expect server.ask(last_trigger) == "OK {last_trigger} {frame}"
+  pass(500ms)
+  expect server.ask("FIRE 24 1") == "ERR FIRE 24 1 stale"
+  expect server.ask("SHOOT 7 1") == "OK SHOOT 7 1 {frame}"
+  expect server.ask(last_trigger) == "OK {last_trigger} {frame} repeat"
 }
 
 // ## The outlet's limit
