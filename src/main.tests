@@ -24,9 +24,17 @@ fn set_up(pack: Int) {
     == "OK SET {pack} 1 out={portrait} dumped=0 ready_ms=1000"
 }
 
+// A restart goes on from the last saved change, so this makes one, by firing a pack or a rig that
+// no test uses. The other packs then keep the charge and the cooling that they've had until now.
+fn save_the_time(command: Str = "FIRE") {
+  expect send("{command} 999 1").starts_with("OK {command} 999 1 held:off ")
+}
+
+fn wait_until_started() { expect send("STATUS 1").starts_with("OK") }
+
 // Sets up pack 1, and sends its first trigger exactly this long after the settings.
 fn trigger_after(delay: Duration, mode: Str) -> Text {
-  _ = send("FIRE 9 1")  // This waits for the server to start.
+  wait_until_started()
   (_, reply) = tasks.all(
     () => send("SET 1 1 {mode} {portrait}", "desk"),
     () => {
@@ -117,7 +125,7 @@ test "a stronger outlet doesn't charge a pack for time that passed on the old on
     start_with_outlet(10)
     expect send("SET 1 1 matched {portrait}").ends_with(" ready_ms=150000")
     wait(10s)
-    _ = send("FIRE 2 1")  // This saves the time, at which pack 1 has 100 J.
+    save_the_time()  // Pack 1 has 100 J by now.
 
     start_with_outlet(1_500)
     expect send("FIRE 1 1").starts_with("OK FIRE 1 1 held:charging ")
@@ -130,7 +138,7 @@ test "a weaker outlet doesn't take back the charge that the old one gave" {
   with_server(() => {
     set_up(1)
     wait(1s)
-    _ = send("FIRE 2 1")
+    save_the_time()
 
     start_with_outlet(10)
     expect send("FIRE 1 1") == "OK FIRE 1 1 full out={portrait} ready_ms=150000"
@@ -370,7 +378,7 @@ test "whatever fails, a trigger that's sent again fires once" {
 
 test "whatever fails, settings that are sent again dump once, and the old ones stay stale" {
   with_charged_pack(() => {
-    _ = send("FIRE 2 1")  // This saves the time, so that a restart can't lose pack 1's charge.
+    save_the_time()
     request = "SET 1 2 matched 400,200,100,50"
     confirmation = "OK SET 1 2 out=400,200,100,50 dumped=750 ready_ms=0"
     replies = simulate(() => tasks.map_index(2, i => send(request, "desk-{i}")))
@@ -467,18 +475,28 @@ test "whatever fails, a new limit that has been used is kept, and otherwise it o
   })
 }
 
+// Sends a request that takes this long to sync, and meanwhile may tell the server to stop.
+fn send_to_slow_disk(
+  request: Str,
+  delay: Duration,
+  is_stopped: Bool,
+  patience: Duration = 5m,
+) -> Text {
+  set_disk_fault(:slow(delay))
+  (reply, _) = tasks.all(
+    () => send(request, patience: patience),
+    () => {
+      wait(100ms)
+      if is_stopped { send_sigterm() }
+    },
+  )
+  set_disk_fault(:ok)
+  reply
+}
+
 test "a trigger that a shutdown interrupts fires once" {
   with_charged_pack(() => {
-    set_disk_fault(:slow(1s))
-    (first, _) = tasks.all(
-      () => send("FIRE 1 1"),
-      () => {
-        wait(100ms)
-        send_sigterm()
-      },
-    )
-    expect first == full_frame
-    set_disk_fault(:ok)
+    expect send_to_slow_disk("FIRE 1 1", 1s, is_stopped: true, patience: 5s) == full_frame
     start([])
     expect send("FIRE 1 1") == "{full_frame} repeat"
   })
@@ -511,20 +529,6 @@ test "a trigger that waits behind 1,000 others is judged when it's taken, and no
     verdict = if waiting == 1_000 { "full" } else { "held:charging" }
     expect reply.starts_with("OK FIRE 1 1 {verdict} ")
   })
-}
-
-// Sends a request that takes this long to sync, and meanwhile may tell the server to stop.
-fn send_to_slow_disk(request: Str, delay: Duration, is_stopped: Bool) -> Text {
-  set_disk_fault(:slow(delay))
-  (reply, _) = tasks.all(
-    () => send(request, patience: 5m),
-    () => {
-      wait(100ms)
-      if is_stopped { send_sigterm() }
-    },
-  )
-  set_disk_fault(:ok)
-  reply
 }
 
 test "a shutdown that gives up on a hung disk tells the client to retry" {
@@ -679,7 +683,7 @@ test "a SHOOT that races one of its packs' triggers lights every head or none" {
 
 test "whatever fails, a SHOOT that's sent again fires every pack once" {
   with_charged_rig(() => {
-    _ = send("FIRE 9 1")  // This saves the time, so that a restart can't lose the packs' charge.
+    save_the_time()
     replies = simulate(() => tasks.map_index(2, i => send("SHOOT 1 1", "camera-{i}")))
 
     // The restart goes back to the time of the last change, so the heat shows which packs fired.
@@ -717,7 +721,7 @@ test "a restart with a stronger outlet counts the time before it in turn, at the
     expect send("SET 1 1 matched 100,0,0,0").ends_with(" ready_ms=10000")
     expect send("SET 2 1 matched 2000,0,0,0").starts_with("OK")
     wait(11s)
-    _ = send("SHOOT 2 1")  // This saves the time, at which pack 2 has had under 2 s of the outlet.
+    save_the_time(command: "SHOOT")  // Pack 2 has had under 2 s of the outlet by now.
 
     start_with_outlet(1_000)
     expect send("SHOOT 1 1").starts_with("OK SHOOT 1 1 held:charging ")
@@ -754,7 +758,7 @@ fn with_warm_head(scenario: fn()) {
     wait(1_600ms)
     expect send("FIRE 1 1").contains(" full ")
     wait(1_600ms)
-    _ = send("FIRE 9 1")  // This saves the time, so that a restart can't lose pack 1's charge.
+    save_the_time()
     scenario()
   })
 }
