@@ -1,4 +1,4 @@
-fn at(now: Milliseconds) -> Conditions { Conditions { now, outlet: 1_000 } }
+import ./helpers { at, divided, one_head }
 
 test "a trigger that was overtaken by a later one is stale" {
   var controller = Controller()
@@ -13,10 +13,6 @@ test "the latest 32 shots are remembered, and an older trigger is stale" {
 
   expect controller.trigger(1, at(0)) is :stale
   expect controller.trigger(2, at(0)) is :repeated(shot) and shot.number == 2
-}
-
-fn one_head(level: Energy) -> Division {
-  Division.choose([level, 0, 0, 0]) else panic("that level can be matched")
 }
 
 test "other settings under a number that's been used are stale" {
@@ -173,7 +169,7 @@ type Shoot {
   shots: List<Shot> = [],
 }
 
-fn Shoot.conditions(self) -> Conditions { Conditions { now: @now, outlet: model_watts } }
+fn Shoot.conditions(self) -> Conditions { at(@now, model_watts) }
 
 fn Shoot.wait(edit self, time: Milliseconds) {
   for _ in 0..time { @model.tick() }
@@ -191,7 +187,7 @@ fn Shoot.frame(edit self, pause: Pause) {
 fn Shoot.step(edit self, step: Step) {
   match step {
     :set(mode, look) => {
-      division = Division.choose(look.levels) else panic("every look can be matched")
+      division = divided(look.levels)
       surplus = max(@model.charge - look.levels.sum(), 0)
       handled = @controller.set(@controller.last_setting() + 1, mode, division, @conditions())
       expect handled is :fresh(setup) and setup.outputs == look.levels and setup.dumped == surplus

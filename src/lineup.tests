@@ -1,13 +1,10 @@
 import ./bank { Energy }
-import ./division { Division }
-
-fn at(now: Milliseconds) -> Conditions { Conditions { now, outlet: 1_000 } }
+import ./helpers { at, one_head }
 
 // An empty pack with one head on.
 fn set_to(level: Energy) -> Controller {
   var controller = Controller()
-  division = Division.choose([level, 0, 0, 0]) else panic("that level can be matched")
-  _ = controller.set(1, :matched, division, at(0))
+  _ = controller.set(1, :matched, one_head(level), at(0))
   controller
 }
 

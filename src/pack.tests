@@ -1,8 +1,6 @@
-const portrait: division.Levels = [400_000, 200_000, 100_000, 0]
+import ./helpers { divided }
 
-fn divided(levels: division.Levels) -> Division {
-  Division.choose(levels) else panic("those levels can be matched")
-}
+const portrait: division.Levels = [400_000, 200_000, 100_000, 0]
 
 // An empty pack that's set up for a portrait, which takes 700 J.
 fn set_up(mode: Mode) -> Pack {

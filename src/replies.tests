@@ -1,5 +1,5 @@
 import ./bank { max_charge }
-import ./division { Division }
+import ./helpers { at, divided }
 
 expect for_each_head([0, 1, 37_500, 100_000]) == "0,0.001,37.5,100"
 
@@ -42,13 +42,11 @@ test verdict {
 
 test "the status says which head is overheated, and for how long" {
   var controller = Controller()
-  division = Division.choose([100_000, 2_400_000, 0, 0]) else panic("those levels can be matched")
-  _ = controller.set(1, :matched, division, Conditions { now: 0, outlet: 2_500 })
-  for second in 1..=6 {
-    _ = controller.trigger(second, Conditions { now: 1_000 * second, outlet: 2_500 })
-  }
+  limit = 2_500
+  _ = controller.set(1, :matched, divided([100_000, 2_400_000, 0, 0]), at(0, limit))
+  for second in 1..=6 { _ = controller.trigger(second, at(1_000 * second, limit)) }
 
-  expect status(controller, Conditions { now: 6_500, outlet: 2_500 })
+  expect status(controller, at(6_500, limit))
     .ends_with(" charge=1250 heat=50,13850,0,0 cool_ms=0,78500,0,0 ready_ms=78500")
 }
 
@@ -58,34 +56,32 @@ type Frames = Int where 0 <= it <= 6
 // From when the bank is full again, until after any head has cooled.
 type Rest = Int where 250 <= it <= 80_000
 
-fn at(now: quantities.Milliseconds) -> Conditions { Conditions { now, outlet: 10_000 } }
-
 test "a spare that goes in holds frames for just as long as the status said" (
   frames: Frames,
   rest: Rest,
   place: bank.HeadIndex,
 ) {
   var controller = Controller()
+  limit = 10_000
 
   // These are exact, and leave a heat that isn't a whole number of milliseconds' cooling.
-  division =
-    Division.choose([2_159_784, 119_988, 119_988, 99_990]) else panic("those levels can be matched")
-  _ = controller.set(1, :matched, division, at(0))
-  for number in 1..=frames { _ = controller.trigger(number, at(250 * number)) }
-  _ = controller.swap(1, 0, at(250 * frames))
+  division = divided([2_159_784, 119_988, 119_988, 99_990])
+  _ = controller.set(1, :matched, division, at(0, limit))
+  for number in 1..=frames { _ = controller.trigger(number, at(250 * number, limit)) }
+  _ = controller.swap(1, 0, at(250 * frames, limit))
 
   now = 250 * frames + rest
-  shown = status(controller, at(now))
+  shown = status(controller, at(now, limit))
   (_, spare_cool_ms) = shown.cut_text(" spare_cool_ms=")
   wait = spare_cool_ms?.to_int() else panic("{shown} doesn't say when the spare can fire")
 
-  _ = controller.swap(2, place, at(now))
+  _ = controller.swap(2, place, at(now, limit))
   if wait > 0 {
-    expect controller.trigger(7, at(now + wait - 1)) is :fresh(early)
+    expect controller.trigger(7, at(now + wait - 1, limit)) is :fresh(early)
       and early.flash.verdict == :held(:hot)
   }
 
-  expect controller.trigger(8, at(now + wait)) is :fresh(due) and due.flash.verdict == :full
+  expect controller.trigger(8, at(now + wait, limit)) is :fresh(due) and due.flash.verdict == :full
 }
 
 test "a SHOOT's reply reads back as exactly its light" (answer: Volley) {

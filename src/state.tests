@@ -1,7 +1,6 @@
+import ./helpers { at, divided, one_head }
 import ./lineup { Light }
 import ./pack { Verdict }
-
-fn at(now: Milliseconds) -> Conditions { Conditions { now, outlet: 1_000 } }
 
 fn Controller.then_fire(self, number: Number, now: Milliseconds = 0) -> Controller {
   var next = copy self
@@ -17,8 +16,7 @@ fn Controller.then_set(
   now: Milliseconds = 0,
 ) -> Controller {
   var next = copy self
-  division = Division.choose([2_000_000, 0, 0, 0]) else panic("that level can be matched")
-  _ = next.set(number, mode, division, at(now))
+  _ = next.set(number, mode, one_head(2_000_000), at(now))
   next
 }
 
@@ -132,7 +130,7 @@ test "no change may charge a pack faster than the outlet that it was on" {
   was = Controller().then_set(1)
   outlet: Watts = each(1_000, 1_001)
   var now = copy was
-  now.catch_up(Conditions { now: 100, outlet })
+  now.catch_up(at(100, outlet))
   refused = refusal(was, state => {
     state.plug_in(outlet)
     state.put(1, now)
@@ -475,8 +473,7 @@ fn Hall.set(edit self, which: Which, mode: Mode, look: Look) {
   pack.levels = look.levels
   pack.charge -= surplus
 
-  division = Division.choose(look.levels) else panic("every look can be matched")
-  expect @state.set(which + 1, @number, mode, division, @now) is :fresh(setup)
+  expect @state.set(which + 1, @number, mode, divided(look.levels), @now) is :fresh(setup)
     and setup.dumped == surplus
     and setup.ready_in == @model.waits()[which]
   @note_change()
