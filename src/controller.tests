@@ -1,4 +1,4 @@
-import ./helpers { at, divided, one_head }
+import ./helpers { at, one_head }
 
 test "a trigger that was overtaken by a later one is stale" {
   var controller = Controller()
@@ -90,174 +90,4 @@ test "only the latest SWAP can be repeated, with the same head, and it doesn't s
   expect controller.swap(5, 1, at(700)) == :stale
   expect controller.swap(each(2, 4), each(0, 3), at(700)) == :stale
   expect controller == swapped
-}
-
-// ## A day's shoot, beside a plain model
-// The model follows README.md a millisecond at a time, and shares no code with the packs.
-
-// Each of these can be matched exactly.
-table Look | levels: [Energy; 4] {
-  dark     | [0, 0, 0, 0]
-  soft     | [0, 50_000, 25_000, 0]
-  portrait | [800_000, 400_000, 200_000, 100_000]
-  group    | [2_000_000, 250_000, 0, 250_000]
-}
-
-type Pause = Int where 0 <= it <= 2_000
-
-type Step =
-  | set(Mode, Look)
-  | shoot(Pause)
-  | burst(Pause)  // enough frames to overheat a head
-  | next_class    // a rest of 40 s
-  | repeat(u8)
-  | swap(HeadIndex)
-
-const model_watts = 2_500
-
-type Model {
-  is_matched: Bool = true,
-  levels: [Energy; 4] = [0; 4],
-  charge: Int = 0,
-
-  // The fifth is the spare.
-  heat: [Int; 5] = [0; 5],
-  is_hot: [Bool; 5] = [false; 5],
-}
-
-fn Model.tick(edit self) {
-  @charge = min(@charge + model_watts, @levels.sum())
-  for head in 0..5 {
-    @heat[head] = max(@heat[head] - 100, 0)
-    if @heat[head] <= 6_000_000 { @is_hot[head] = false }
-  }
-}
-
-// Checks a flash, and then takes its effects.
-fn Model.witness(edit self, flash: Flash) {
-  wanted = @levels.sum()
-  has_hot_head = [0, 1, 2, 3].any(head => @is_hot[head] and @levels[head] > 0)
-  is_ready = wanted > 0 and @charge == wanted and not has_hot_head
-  for head, output in flash.outputs {
-    if @levels[head] == 0 or @is_hot[head] or (@is_matched and not is_ready) {
-      expect output == 0
-    } else if @charge == wanted {
-      expect output == @levels[head]
-    } else {
-      // Each unit of capacitance may keep a fraction of a millijoule.
-      share = @charge * @levels[head] / wanted
-      expect share - 252 <= output <= share
-    }
-  }
-
-  obstacle: pack.Obstacle = if wanted == 0 { :off } else if has_hot_head { :hot } else { :charging }
-  light = flash.outputs.sum()
-  expect flash.verdict
-    == if is_ready { :full } else if light > 0 { :weak(obstacle) } else { :held(obstacle) }
-
-  @charge -= light
-  for head, output in flash.outputs {
-    @heat[head] += output
-    if @heat[head] >= 12_000_000 { @is_hot[head] = true }
-  }
-}
-
-type Shoot {
-  controller: Controller = Controller(),
-  model: Model = Model {},
-  now: Milliseconds = 0,
-  shots: List<Shot> = [],
-}
-
-fn Shoot.conditions(self) -> Conditions { at(@now, model_watts) }
-
-fn Shoot.wait(edit self, time: Milliseconds) {
-  for _ in 0..time { @model.tick() }
-  @now += time
-}
-
-fn Shoot.frame(edit self, pause: Pause) {
-  @wait(pause)
-  :fresh(shot) =
-    @controller.trigger(@shots.size + 1, @conditions()) else panic("it's a new trigger")
-  @model.witness(shot.flash)
-  @shots.push(shot)
-}
-
-fn Shoot.step(edit self, step: Step) {
-  match step {
-    :set(mode, look) => {
-      division = divided(look.levels)
-      surplus = max(@model.charge - look.levels.sum(), 0)
-      handled = @controller.set(@controller.last_setting() + 1, mode, division, @conditions())
-      expect handled is :fresh(setup) and setup.outputs == look.levels and setup.dumped == surplus
-      @model.is_matched = mode is :matched
-      @model.levels = look.levels
-      @model.charge -= surplus
-    }
-    :shoot(pause) => @frame(pause)
-    :burst(pause) => for _ in 0..8 { @frame(1_000 + pause / 2) }
-    :next_class => @wait(40_000)
-    :repeat(back) => {
-      first = @shots.get(@shots.size - 1 - back) else return
-      expect @controller.trigger(first.number, @conditions())
-        == if back < 32 { :repeated(first) } else { :stale }
-    }
-    :swap(place) => {
-      expect @controller.swap(@controller.last_swap() + 1, place, @conditions()) is :fresh(_)
-      @model.heat.swap(place, 4)
-      @model.is_hot.swap(place, 4)
-    }
-  }
-
-  pack = @controller.pack_at(@conditions())
-  expect pack.charge == @model.charge
-  for index, head in pack.heads[..] + [pack.spare] {
-    expect head.heat == @model.heat[index] and head.is_overheated == @model.is_hot[index]
-  }
-}
-
-test "a shoot agrees with the model" (mode: Mode, steps: List<Step>) {
-  var shoot = Shoot {}
-  shoot.step(:set(mode, :group))
-  for step in steps { shoot.step(step) }
-}
-
-test "a long, quick shoot agrees with the model, and meets each kind of frame" {
-  var shoot = Shoot {}
-  for mode in Mode.all {
-    shoot.step(:set(mode, :group))
-    for _ in 0..2 { shoot.step(:shoot(300)) }
-    for _ in 0..15 { shoot.step(:burst(0)) }
-    shoot.step(:repeat(31))
-    shoot.step(:repeat(32))
-    for _ in 0..4 { shoot.step(:next_class) }
-  }
-
-  verdicts: List<pack.Verdict> = [
-    :full,
-    :held(:charging),
-    :held(:hot),
-    :weak(:charging),
-    :weak(:hot),
-  ]
-  for verdict in verdicts {
-    expect shoot.shots.any(shot => shot.flash.verdict == verdict)
-  }
-}
-
-test "two heads that take turns until both are overheated agree with the model" {
-  var shoot = Shoot {}
-  shoot.step(:set(each(Mode.all), :group))
-  for _ in 0..2 {
-    shoot.step(:burst(0))
-    shoot.step(:swap(0))
-  }
-
-  expect shoot.model.is_hot == [true, false, false, false, true]
-  for place in 0..4 {
-    shoot.step(:swap(place))
-    shoot.step(:burst(0))
-    shoot.step(:next_class)
-  }
 }

@@ -1,6 +1,6 @@
-import ./helpers { at, divided, one_head }
-import ./lineup { Light }
-import ./pack { Verdict }
+import ./helpers { at, one_head }
+
+pub fn empty_state(limit: Watts = 1_000) -> State { State { outlet: limit } }
 
 fn Controller.then_fire(self, number: Number, now: Milliseconds = 0) -> Controller {
   var next = copy self
@@ -28,7 +28,7 @@ fn Controller.then_swap(self, number: Number, place: HeadIndex) -> Controller {
 
 // Returns the rule that refuses this edit, when pack 1 starts out as `was`.
 fn refusal(was: Controller, make_edit: fn(edit State)) -> Text? {
-  var before = State { outlet: 1_000 }
+  var before = empty_state()
   before.put(1, was)
   refusal_from(before, make_edit)
 }
@@ -144,7 +144,7 @@ test "no change may charge a pack faster than the outlet that it was on" {
 }
 
 test "a pack that's moved to another outlet has just the charge that the old one gave it" {
-  var state = State { outlet: 1_000 }
+  var state = empty_state()
   state.put(1, Controller().then_set(1))
   state.put(2, Controller().then_fire(1, now: 500))
   state.plug_in(each(10, 10_000))
@@ -181,7 +181,7 @@ fn shared(packs: List<PackId>) -> Lineup { Lineup { sharing: :shared, packs } }
 
 // Packs 1 and 2 are empty, need 2,000 J each, and share an outlet as rig 1.
 fn rigged() -> State {
-  var state = State { outlet: 1_000 }
+  var state = empty_state()
   for id in 1..=2 { state.put(id, Controller().then_set(1)) }
   expect state.arrange(1, 1, shared([1, 2]), 0)
     == :fresh(Arrangement { number: 1, ready_in: 4_000 })
@@ -230,7 +230,7 @@ test "a shared outlet's old limit counts until the last change, even one to an e
 }
 
 test "a rig that's made with an early time doesn't give two packs the same stretch of it" {
-  var state = State { outlet: 1_000 }
+  var state = empty_state()
   state.put(1, Controller().then_set(1, now: 500))
   state.put(2, Controller().then_set(1, now: 0))
   _ = state.arrange(1, 1, shared([1, 2]), 0)
@@ -308,324 +308,4 @@ test "no change may forget a SHOOT, or make up an answer for a number that was s
 test "no change may turn a rig's time back" {
   expect refusal_to_replace_rig(rig_after(1, [], now: 500), rig_after(2, [], now: 499))
     == "a rig's time can't go back"
-}
-
-// ## Rigs and their packs, beside a plain model
-// The model follows the rules a millisecond at a time, and shares no code with the program.
-
-// Each of these can be matched exactly.
-table Look | levels: [Energy; 4] {
-  dark     | [0, 0, 0, 0]
-  soft     | [0, 50_000, 25_000, 0]
-  portrait | [800_000, 400_000, 200_000, 100_000]
-  group    | [2_000_000, 250_000, 0, 250_000]
-}
-
-// A millisecond of these seldom fills a pack exactly.
-table Wall | watts: Watts {
-  strong   | 9_973
-  weak     | 2_503
-}
-
-type Which = Int where 0 <= it < 4
-type Team = Int where 0 <= it < 2
-type Pause = Int where 0 <= it <= 1_500
-
-type Step =
-  | set(Which, Mode, Look)
-  | fire(Which)
-  | swap(Which, HeadIndex)
-  | rig(Team, Bool, List<Which>)
-  | shoot(Team)
-  | burst(Team)  // enough frames to overheat a head
-  | wait(Pause)
-  | repeat(Team, u8)
-  | restart(Wall)
-
-type Steps = List<Step> where it.size <= 24
-
-type PlainPack {
-  is_matched: Bool = true,
-  levels: [Energy; 4] = [0; 4],
-  charge: Int = 0,
-
-  // The fifth is the spare.
-  heat: [Int; 5] = [0; 5],
-  is_hot: [Bool; 5] = [false; 5],
-}
-
-fn PlainPack.is_blocked(self) -> Bool {
-  [0, 1, 2, 3].any(head => @is_hot[head] and @levels[head] > 0)
-}
-
-fn PlainPack.is_ready(self) -> Bool { @charge == @levels.sum() and not @is_blocked() }
-
-// Returns what it took of this supply.
-fn PlainPack.tick(edit self, supply: Int) -> Int {
-  for head in 0..5 {
-    @heat[head] = max(@heat[head] - 100, 0)
-    if @heat[head] <= 6_000_000 { @is_hot[head] = false }
-  }
-
-  drawn = min(supply, @levels.sum() - @charge)
-  @charge += drawn
-  drawn
-}
-
-fn PlainPack.give(edit self, outputs: [Energy; 4]) {
-  for head, output in outputs {
-    @charge -= output
-    @heat[head] += output
-    if @heat[head] >= 12_000_000 { @is_hot[head] = true }
-  }
-}
-
-type PlainRig { is_shared: Bool = false, packs: List<Which> = [] }
-
-type Model {
-  watts: Watts = 9_973,
-  packs: [PlainPack; 4] = [PlainPack {}; 4],
-  rigs: [PlainRig; 2] = [PlainRig {}, PlainRig {}],
-}
-
-fn Model.team_of(self, which: Which) -> Int? { @rigs.find_where(rig => rig.packs.has(which)) }
-
-fn Model.tick(edit self) {
-  for which in 0..4 {
-    if @team_of(which) is none { _ = @packs[which].tick(@watts) }
-  }
-
-  for rig in @rigs {
-    var supply = Int(@watts)
-    for which in rig.packs {
-      drawn = @packs[which].tick(supply)
-      if rig.is_shared { supply -= drawn }
-    }
-  }
-}
-
-// How long each pack needs, which it finds out by waiting.
-fn Model.waits(self) -> [Int; 4] {
-  var future = copy self, waits = [0; 4]
-  while future.packs.any(pack => not pack.is_ready()) {
-    for which, pack in future.packs {
-      if not pack.is_ready() { waits[which] += 1 }
-    }
-
-    future.tick()
-  }
-
-  waits
-}
-
-fn Model.rig_wait(self, team: Team) -> Int {
-  waits = @waits()
-  @rigs[team].packs.map(which => waits[which]).max() else 0
-}
-
-fn Model.shoot(edit self, team: Team) -> Light {
-  lit = @rigs[team].packs.map(which => @packs[which]).filter(pack => pack.levels.sum() > 0)
-  verdict: Verdict = if lit.is_empty() {
-    :held(:off)
-  } else if lit.all(pack => pack.is_ready()) {
-    :full
-  } else if lit.any(pack => pack.is_blocked()) {
-    :held(:hot)
-  } else {
-    :held(:charging)
-  }
-
-  var outputs = List<[Energy; 4]>()
-  for which in @rigs[team].packs {
-    light: [Energy; 4] = if verdict is :full { @packs[which].levels } else { [0; 4] }
-    @packs[which].give(light)
-    outputs.push(light)
-  }
-
-  Light { verdict, outputs }
-}
-
-type Hall {
-  state: State = State { outlet: 9_973 },
-  model: Model = Model {},
-  now: Milliseconds = 0,
-  number: Number = 1,  // Every request takes a new one.
-  volleys: [List<Volley>; 2] = [[], []],
-
-  // As things stood at the last change.
-  saved: Model = Model {},
-}
-
-fn Hall.note_change(edit self) {
-  @number += 1
-  @saved = @model
-}
-
-fn Hall.wait(edit self, time: Int) {
-  for _ in 0..time { @model.tick() }
-  @now += time
-}
-
-fn Hall.set(edit self, which: Which, mode: Mode, look: Look) {
-  edit pack = @model.packs[which]
-  surplus = max(pack.charge - look.levels.sum(), 0)
-  pack.is_matched = mode is :matched
-  pack.levels = look.levels
-  pack.charge -= surplus
-
-  expect @state.set(which + 1, @number, mode, divided(look.levels), @now) is :fresh(setup)
-    and setup.dumped == surplus
-    and setup.ready_in == @model.waits()[which]
-  @note_change()
-}
-
-// controller.tests has the model of what one pack gives in a weak frame.
-fn Hall.fire(edit self, which: Which) {
-  :fresh(shot) = @state.trigger(which + 1, @number, @now) else panic("it's a new number")
-  edit pack = @model.packs[which]
-  if pack.is_ready() {
-    expect shot.flash.outputs == pack.levels
-  } else if pack.is_matched {
-    expect shot.flash.outputs == [0; 4]
-  }
-
-  pack.give(shot.flash.outputs)
-  expect shot.ready_in == @model.waits()[which]
-  @note_change()
-}
-
-fn Hall.swap(edit self, which: Which, place: HeadIndex) {
-  @model.packs[which].heat.swap(place, 4)
-  @model.packs[which].is_hot.swap(place, 4)
-  expect @state.swap(which + 1, @number, place, @now) is :fresh(changeover)
-    and changeover.ready_in == @model.waits()[which]
-  @note_change()
-}
-
-fn Hall.rig(edit self, team: Team, is_shared: Bool, wanted: [Which]) {
-  packs = Set.of(wanted).keys()
-  lineup = Lineup {
-    sharing: if is_shared { :shared } else { :separate },
-    packs: packs.map(which => PackId(which + 1)),
-  }
-
-  handled = @state.arrange(team + 1, @number, lineup, @now)
-  if packs.any(which => @model.rigs[1 - team].packs.has(which)) {
-    expect handled is :taken
-    return
-  }
-
-  @model.rigs[team] = PlainRig { is_shared, packs }
-  expect handled is :fresh(arrangement) and arrangement.ready_in == @model.rig_wait(team)
-  @note_change()
-}
-
-fn Hall.shoot(edit self, team: Team) {
-  light = @model.shoot(team)
-  volley = Volley { number: @number, light, ready_in: @model.rig_wait(team) }
-  expect @state.shoot(team + 1, @number, @now) == :fresh(volley)
-  @volleys[team].push(volley)
-  @note_change()
-}
-
-fn Hall.step(edit self, step: Step) {
-  match step {
-    :set(which, mode, look) => @set(which, mode, look)
-    :fire(which) => @fire(which)
-    :swap(which, place) => @swap(which, place)
-    :rig(team, is_shared, packs) => @rig(team, is_shared, packs)
-    :shoot(team) => @shoot(team)
-    :burst(team) => for _ in 0..7 {
-      @wait(1_100)
-      @shoot(team)
-    }
-    :wait(pause) => @wait(pause)
-    :repeat(team, back) => {
-      first = @volleys[team].get(@volleys[team].size - 1 - back) else return
-      expect @state.shoot(team + 1, first.number, @now)
-        == if back < 32 { :repeated(first) } else { :stale }
-    }
-    :restart(wall) => {
-      @state.plug_in(wall.watts)
-      @now = @state.latest_update()
-      @saved.watts = wall.watts
-      @model = @saved
-    }
-  }
-
-  waits = @model.waits()
-  for which, plain in @model.packs {
-    controller = @state.controller(which + 1)
-    pack = controller.pack_at(@state.conditions(@now))
-    expect controller.rig == @model.team_of(which).map(team => team + 1)
-    expect pack.charge == plain.charge and pack.ready_in(@state.limit()) == waits[which]
-    expect every head in 0..4 { pack.heads[head].heat == plain.heat[head] }
-    expect pack.spare.heat == plain.heat[4]
-  }
-}
-
-// Three packs share an outlet, and the fourth is by itself.
-fn set_up_hall() -> Hall {
-  var hall = Hall {}
-  for which, look in [Look.portrait, :group, :soft, :portrait] {
-    hall.set(which, Mode.all[which % 2], look)
-  }
-
-  hall.rig(0, true, [2, 0, 1])
-  hall
-}
-
-test "rigs agree with the model" (steps: Steps) {
-  set_time_limit(120s)  // The model waits out each hot head a millisecond at a time.
-  var hall = set_up_hall()
-  for step in steps { hall.step(step) }
-}
-
-test "a long shoot agrees with the model, and meets each verdict" {
-  var hall = set_up_hall()
-  steps: List<Step> = [
-    :wait(200),
-    :shoot(0),
-    :fire(2),
-    :wait(7),
-    :restart(:weak),
-    :rig(1, true, [3, 1]),
-    :rig(0, false, [0]),
-    :rig(1, true, [3, 1]),
-    :wait(900),
-    :fire(1),
-    :restart(:strong),
-    :burst(1),
-    :shoot(1),
-    :set(1, :free, :soft),
-    :shoot(1),
-    :rig(0, true, []),
-    :shoot(0),
-    :repeat(0, 1),
-  ]
-  for step in steps { hall.step(step) }
-
-  verdicts: List<Verdict> = [:full, :held(:charging), :held(:hot), :held(:off)]
-  for verdict in verdicts {
-    expect hall.volleys.any(volleys => volleys.any(volley => volley.light.verdict == verdict))
-  }
-}
-
-test "a rig whose hot head is swapped out, and back in too soon, agrees with the model" {
-  var hall = set_up_hall()
-  steps: List<Step> = [
-    :burst(0),
-    :swap(1, 0),
-    :wait(1_100),
-    :shoot(0),
-    :wait(100),
-    :swap(0, 2),
-    :restart(:weak),
-    :swap(1, 1),
-    :wait(1_500),
-    :shoot(0),
-  ]
-  for step in steps { hall.step(step) }
-
-  expect hall.volleys[0].last_items(2).map(volley => volley.light.verdict) == [:full, :held(:hot)]
 }
