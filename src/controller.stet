@@ -25,7 +25,7 @@ pub type Handled<T> =
   | stale
   | taken  // A rig asked for a pack that's in another.
 
-pub data Conditions { now: Milliseconds, outlet: Watts }
+pub data Conditions { now: Milliseconds, limit: Watts }
 
 // What came of new settings. `outputs` is what the heads will give in a full flash.
 pub data Setup {
@@ -99,7 +99,7 @@ spec fn Controller.keeps_heat_of(self, was: Controller, place: Int) -> Bool {
 
 // All that its outlet has had to give since it was last brought up to date.
 pub spec fn Controller.supply(self, conditions: Conditions) -> Int {
-  conditions.outlet * max(conditions.now - @updated_at, 0)
+  conditions.limit * max(conditions.now - @updated_at, 0)
 }
 
 // The pack's own part of that.
@@ -112,14 +112,14 @@ pub fn Controller.pack_at(self, conditions: Conditions) -> Pack {
   spec time = max(conditions.now - @updated_at, 0)
   claim result.charge == @pack.charge + @gain(conditions)
   claim result.backlog == max(@pack.backlog - @supply(conditions), 0)
-  claim result.is_ready() == (time >= @pack.ready_in(conditions.outlet))
+  claim result.is_ready() == (time >= @pack.ready_in(conditions.limit))
   claim if time == 0 { result == @pack }
   claim result.mode == @pack.mode and result.division == @pack.division
   claim every head in 0..head_count { result.heads[head].follows(@pack.heads[head], time, 0) }
   claim result.spare.follows(@pack.spare, time, 0)
 
   var pack = @pack
-  pack.rest(max(conditions.now - @updated_at, 0), conditions.outlet)
+  pack.rest(max(conditions.now - @updated_at, 0), conditions.limit)
   pack
 }
 
@@ -169,10 +169,10 @@ pub spec fn Controller.is_rested(self, was: Controller, conditions: Conditions) 
 }
 
 // A pack that's up to date isn't changed by being brought up to date again.
-pub proof fn no_time_changes_nothing(now: Controller, was: Controller, conditions: Conditions) {
-  require now.is_rested(was, conditions), was.updated_at >= conditions.now
-  require now.pack.backlog == was.pack.backlog
-  claim now.pack == was.pack
+pub proof fn no_time_changes_nothing(rested: Controller, was: Controller, conditions: Conditions) {
+  require rested.is_rested(was, conditions), was.updated_at >= conditions.now
+  require rested.pack.backlog == was.pack.backlog
+  claim rested.pack == was.pack
 }
 
 // Gives the pack a place in a rig, or in none. The time until now counts in its old place.
@@ -209,7 +209,7 @@ pub fn Controller.set(
   // Changing the settings is no way to skip the wait for charge, or for a head to cool.
   claim if result is :fresh(setup) {
     @pack.charge + setup.dumped
-        <= old @pack.charge + conditions.outlet * (@updated_at - old @updated_at)
+        <= old @pack.charge + conditions.limit * (@updated_at - old @updated_at)
       and @updated_at == max(old @updated_at, conditions.now)
       and @pack.heads == (old self).pack_at(conditions).heads
       and @pack.spare == (old self).pack_at(conditions).spare
@@ -219,7 +219,7 @@ pub fn Controller.set(
   claim if result is :fresh(setup) {
     @pack.charge + setup.dumped == (old self).pack_at(conditions).charge
       and (setup.dumped == 0 or @pack.charge == division.full_charge())
-      and setup.ready_in == @pack.ready_in(conditions.outlet)
+      and setup.ready_in == @pack.ready_in(conditions.limit)
   }
 
   // Settings are confirmed only if they're the ones in force.
@@ -244,7 +244,7 @@ pub fn Controller.set(
     number,
     outputs: division.outputs(),
     dumped,
-    ready_in: @pack.ready_in(conditions.outlet),
+    ready_in: @pack.ready_in(conditions.limit),
   }
 
   @setup = setup
@@ -275,11 +275,11 @@ pub fn Controller.trigger(edit self, number: Number, conditions: Conditions) -> 
   }
 
   // The wait is that of the pack as the flash left it, which `Pack.rest` proves exact.
-  claim if result is :fresh(shot) { shot.ready_in == @pack.ready_in(conditions.outlet) }
+  claim if result is :fresh(shot) { shot.ready_in == @pack.ready_in(conditions.limit) }
 
   // A trigger that waited as long as it had to gets the confirmed levels.
   claim if result is :fresh(shot)
-      and @updated_at - old @updated_at >= old @pack.ready_in(conditions.outlet) {
+      and @updated_at - old @updated_at >= old @pack.ready_in(conditions.limit) {
     shot.flash.outputs == @pack.division.outputs()
   }
 
@@ -292,7 +292,7 @@ pub fn Controller.trigger(edit self, number: Number, conditions: Conditions) -> 
   // All of the light was paid for at the outlet's rate, and no stretch of time is counted twice.
   claim if result is :fresh(shot) {
     @pack.charge + shot.flash.total()
-        <= old @pack.charge + conditions.outlet * (@updated_at - old @updated_at)
+        <= old @pack.charge + conditions.limit * (@updated_at - old @updated_at)
       and @updated_at == max(old @updated_at, conditions.now)
   }
 
@@ -329,7 +329,7 @@ pub fn Controller.trigger(edit self, number: Number, conditions: Conditions) -> 
 
   @catch_up(conditions)
   flash = @pack.fire()
-  shot = Shot { number, flash, ready_in: @pack.ready_in(conditions.outlet) }
+  shot = Shot { number, flash, ready_in: @pack.ready_in(conditions.limit) }
   @last_trigger = number
   if @shots.size >= remembered_shots { _ = @shots.remove(0) }
   @shots.push(shot)
@@ -358,7 +358,7 @@ pub fn Controller.swap(
   claim if result is :fresh(answer) {
     @pack.is_swap_of((old self).pack_at(conditions), place)
       and @updated_at == max(old @updated_at, conditions.now)
-      and answer.ready_in == @pack.ready_in(conditions.outlet)
+      and answer.ready_in == @pack.ready_in(conditions.limit)
   }
 
   if @changeover is some(latest) and number <= latest.number {
@@ -368,7 +368,7 @@ pub fn Controller.swap(
 
   @catch_up(conditions)
   @pack.swap(place)
-  changeover = Changeover { number, place, ready_in: @pack.ready_in(conditions.outlet) }
+  changeover = Changeover { number, place, ready_in: @pack.ready_in(conditions.limit) }
   @changeover = changeover
   :fresh(changeover)
 }

@@ -6,7 +6,7 @@ import ./quantities { Milliseconds, Watts }
 
 // Unless it's told otherwise, the outlet gives a joule in each millisecond.
 pub fn at(now: Milliseconds, limit: Watts = 1_000) -> Conditions {
-  Conditions { now, outlet: limit }
+  Conditions { now, limit: limit }
 }
 
 pub fn divided(levels: Levels) -> Division {

@@ -67,14 +67,14 @@ pub spec fn is_seated(members: [Controller], index: Int, rig: RigId, sharing: Sh
 // How long until all of these packs can give their set levels.
 pub fn ready_in(members: [Controller], conditions: Conditions) -> Milliseconds {
   claim every member in members {
-    member.pack_at(conditions).ready_in(conditions.outlet) <= result
+    member.pack_at(conditions).ready_in(conditions.limit) <= result
   }
 
   claim result == 0 or any member in members {
-    member.pack_at(conditions).ready_in(conditions.outlet) == result
+    member.pack_at(conditions).ready_in(conditions.limit) == result
   }
 
-  members.map(member => member.pack_at(conditions).ready_in(conditions.outlet)).max() else 0
+  members.map(member => member.pack_at(conditions).ready_in(conditions.limit)).max() else 0
 }
 
 // What a rig's packs gave, in the rig's order.

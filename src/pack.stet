@@ -112,10 +112,10 @@ pub fn Pack.wait_behind(edit self, backlog: Backlog) { @backlog = backlog }
 pub fn Pack.shortfall(self) -> Energy { @division.full_charge() - @charge }
 
 // Lets time pass.
-pub fn Pack.rest(edit self, time: Milliseconds, outlet: Watts) {
-  claim old @charge <= @charge <= old @charge + outlet * time
-  claim @charge == min(old @charge + max(outlet * time - old @backlog, 0), @division.full_charge())
-  claim @backlog == max(old @backlog - outlet * time, 0)
+pub fn Pack.rest(edit self, time: Milliseconds, limit: Watts) {
+  claim old @charge <= @charge <= old @charge + limit * time
+  claim @charge == min(old @charge + max(limit * time - old @backlog, 0), @division.full_charge())
+  claim @backlog == max(old @backlog - limit * time, 0)
   claim @mode == old @mode and @division == old @division
   claim every head in 0..head_count {
     @heads[head].is_overheated == (time < old @heads[head].ready_in())
@@ -126,9 +126,9 @@ pub fn Pack.rest(edit self, time: Milliseconds, outlet: Watts) {
   claim @spare.follows(old @spare, time, 0)
 
   // The wait that a client is told is long enough, and no longer than it has to be.
-  claim @is_ready() == (time >= old @ready_in(outlet))
+  claim @is_ready() == (time >= old @ready_in(limit))
 
-  supply = outlet * time
+  supply = limit * time
   to_others = min(supply, @backlog)
   @backlog -= to_others
   @charge += min(supply - to_others, @shortfall())
@@ -165,11 +165,11 @@ pub fn Pack.obstacle(self) -> Obstacle? {
 }
 
 // How long it has to rest before it can give its set levels.
-pub fn Pack.ready_in(self, outlet: Watts) -> Milliseconds {
+pub fn Pack.ready_in(self, limit: Watts) -> Milliseconds {
   var wait: Milliseconds = if @shortfall() == 0 {
     0
   } else {
-    (@backlog + @shortfall()).ceil_div(outlet)
+    (@backlog + @shortfall()).ceil_div(limit)
   }
 
   for head in 0..head_count {

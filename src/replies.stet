@@ -27,7 +27,7 @@ pub fn status(controller: Controller, conditions: Conditions) -> Text {
     "charge={joules(pack.charge)}",
     "heat={pack.heads.map(head => joules(head.heat)).join(",")}",
     "cool_ms={pack.heads.map(head => "{head.ready_in()}").join(",")}",
-    "ready_ms={pack.ready_in(conditions.outlet)}",
+    "ready_ms={pack.ready_in(conditions.limit)}",
   ]
   if controller.changeover is some(latest) {
     fields.push("last_swap={latest.number} spare_heat={joules(pack.spare.heat)}")

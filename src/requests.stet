@@ -68,8 +68,8 @@ fn parse_level(word: Str) -> Energy fails Unreadable {
   Energy.of(joules.units) else fail :malformed
 }
 
-fn parse_lineup(outlet: Str, list: Str) -> Lineup fails Unreadable {
-  sharing = Sharing.from_name(outlet) else fail :malformed
+fn parse_lineup(sharing_word: Str, list: Str) -> Lineup fails Unreadable {
+  sharing = Sharing.from_name(sharing_word) else fail :malformed
   packs = list.split(',').map(word => parse_id(word))
   if not can_be_rigged(packs) { fail :malformed }
   Lineup { sharing, packs }

@@ -93,7 +93,7 @@ pub fn Rig.arrange(
 
 // Packs that take turns have to count from the same moment, even if a request's time is early.
 pub fn starting_conditions(members: [Controller], conditions: Conditions) -> Conditions {
-  claim result.outlet == conditions.outlet and result.now >= conditions.now
+  claim result.limit == conditions.limit and result.now >= conditions.now
   claim every member in members { member.updated_at <= result.now }
   claim result.now == conditions.now or any member in members { member.updated_at == result.now }
 

@@ -197,7 +197,7 @@ pub fn hot_head_stays_dark(
 // outlet could supply since.
 pub fn light_is_paid_for(
   take controller: Controller,
-  outlet: Watts,
+  limit: Watts,
   end: Milliseconds,
   events: [Event],
 ) -> Bool {
@@ -209,14 +209,14 @@ pub fn light_is_paid_for(
   var light = 0
   for event in events {
     invariant start <= controller.updated_at <= end
-    invariant light + controller.pack.charge <= charge + outlet * (controller.updated_at - start)
+    invariant light + controller.pack.charge <= charge + limit * (controller.updated_at - start)
 
-    if event.conditions.now > end or event.conditions.outlet != outlet { break }
+    if event.conditions.now > end or event.conditions.limit != limit { break }
     given = play(edit controller, event).sum()
     light += given
   }
 
-  light <= charge + outlet * (end - start)
+  light <= charge + limit * (end - start)
 }
 
 // A RIG if it has a lineup, and otherwise a SHOOT. The packs may be in any state.

@@ -27,10 +27,10 @@ pub type State {
   rigs: store.Table<RigId, Rig> = store.Table(max_rows: rig_count),
 
   // `saved_limit` and `limit` say what this means.
-  outlet: SavedWatts = 0,
+  saved_watts: SavedWatts = 0,
 }
 
-pub State is store.Tables
+pub State is store.Tables { saved_watts as "outlet" }
 
 pub const database = saved_state.Database<State>.new()
 
@@ -64,7 +64,7 @@ pub State is saved_state.Stored {
 
     kept_charge = tx.keeps_rule(
       "a pack can't charge faster than its outlet allows",
-      all_packs(before, after, (was, now) => keeps_charge(was, now, before.limit())),
+      all_packs(before, after, (was, changed) => keeps_charge(was, changed, before.limit())),
     )
     proved require kept_charge
 
@@ -90,80 +90,82 @@ pub State is saved_state.Stored {
 
 // Whether every pack that changed keeps a rule. One that has no row counts as new.
 inline fn all_packs(before: State, after: State, rule: fn(Controller, Controller) -> Bool) -> Bool {
-  after.packs.all_changes(before.packs, (_, was, now) => {
-    rule(was else Controller(), now else Controller())
+  after.packs.all_changes(before.packs, (_, was, changed) => {
+    rule(was else Controller(), changed else Controller())
   })
 }
 
-fn keeps_triggers(was: Controller, now: Controller) -> Bool { now.last_trigger >= was.last_trigger }
+fn keeps_triggers(was: Controller, changed: Controller) -> Bool {
+  changed.last_trigger >= was.last_trigger
+}
 
 // Other settings take a higher number.
-fn keeps_settings(was: Controller, now: Controller) -> Bool {
-  now.last_setting() > was.last_setting()
-    or (now.setup == was.setup
-      and now.pack.mode == was.pack.mode
-      and now.pack.division == was.pack.division)
+fn keeps_settings(was: Controller, changed: Controller) -> Bool {
+  changed.last_setting() > was.last_setting()
+    or (changed.setup == was.setup
+      and changed.pack.mode == was.pack.mode
+      and changed.pack.division == was.pack.division)
 }
 
-fn keeps_swaps(was: Controller, now: Controller) -> Bool {
-  now.last_swap() > was.last_swap() or now.changeover == was.changeover
+fn keeps_swaps(was: Controller, changed: Controller) -> Bool {
+  changed.last_swap() > was.last_swap() or changed.changeover == was.changeover
 }
 
-fn keeps_time(was: Controller, now: Controller) -> Bool { now.updated_at >= was.updated_at }
+fn keeps_time(was: Controller, changed: Controller) -> Bool { changed.updated_at >= was.updated_at }
 
-fn keeps_answers(was: Controller, now: Controller) -> Bool {
-  now.shots.all(shot => shot.number > was.last_trigger or was.shots.has(shot))
+fn keeps_answers(was: Controller, changed: Controller) -> Bool {
+  changed.shots.all(shot => shot.number > was.last_trigger or was.shots.has(shot))
 }
 
 // Each head is looked for in its old place, unless a SWAP with a new number has moved it.
-fn keeps_heat(was: Controller, now: Controller) -> Bool {
-  var heads = now.pack.heads, spare = now.pack.spare
-  if now.changeover is some(latest) and latest.number > was.last_swap() {
+fn keeps_heat(was: Controller, changed: Controller) -> Bool {
+  var heads = changed.pack.heads, spare = changed.pack.spare
+  if changed.changeover is some(latest) and latest.number > was.last_swap() {
     swap(edit heads[latest.place], edit spare)
   }
 
-  time = now.updated_at - was.updated_at
+  time = changed.updated_at - was.updated_at
   head_keeps_heat(was.pack.spare, spare, time)
     and every index, head in was.pack.heads { head_keeps_heat(head, heads[index], time) }
 }
 
 // This has its own copy of README.md's figures, so it doesn't share a slip with the heads.
-fn head_keeps_heat(was: Head, now: Head, time: Int) -> Bool {
+fn head_keeps_heat(was: Head, changed: Head, time: Int) -> Bool {
   left = was.heat - 100 * time
-  now.heat >= left and (now.is_overheated or not was.is_overheated or left <= 6_000_000)
+  changed.heat >= left and (changed.is_overheated or not was.is_overheated or left <= 6_000_000)
 }
 
 // A pack gets nothing until those ahead of it have had their turns.
-fn keeps_charge(was: Controller, now: Controller, outlet: Watts) -> Bool {
-  supply = outlet * (now.updated_at - was.updated_at)
-  now.pack.charge <= was.pack.charge + supply - min(supply, was.pack.backlog)
+fn keeps_charge(was: Controller, changed: Controller, limit: Watts) -> Bool {
+  supply = limit * (changed.updated_at - was.updated_at)
+  changed.pack.charge <= was.pack.charge + supply - min(supply, was.pack.backlog)
 }
 
 inline fn all_rigs(before: State, after: State, rule: fn(Rig, Rig) -> Bool) -> Bool {
-  after.rigs.all_changes(before.rigs, (_, was, now) => rule(was else Rig(), now else Rig()))
+  after.rigs.all_changes(before.rigs, (_, was, changed) => rule(was else Rig(), changed else Rig()))
 }
 
-fn keeps_lineup(was: Rig, now: Rig) -> Bool {
-  now.last_arrangement() > was.last_arrangement()
-    or (now.arrangement == was.arrangement and now.lineup == was.lineup)
+fn keeps_lineup(was: Rig, changed: Rig) -> Bool {
+  changed.last_arrangement() > was.last_arrangement()
+    or (changed.arrangement == was.arrangement and changed.lineup == was.lineup)
 }
 
-fn keeps_volleys(was: Rig, now: Rig) -> Bool {
-  now.last_shoot >= was.last_shoot
-    and now.volleys.all(volley => volley.number > was.last_shoot or was.volleys.has(volley))
+fn keeps_volleys(was: Rig, changed: Rig) -> Bool {
+  changed.last_shoot >= was.last_shoot
+    and changed.volleys.all(volley => volley.number > was.last_shoot or was.volleys.has(volley))
 }
 
-fn keeps_rig_time(was: Rig, now: Rig) -> Bool { now.updated_at >= was.updated_at }
+fn keeps_rig_time(was: Rig, changed: Rig) -> Bool { changed.updated_at >= was.updated_at }
 
 // New data has none, and nor has data from a build that didn't save its limit.
-pub fn State.saved_limit(self) -> Watts? { Watts.of(@outlet) }
+pub fn State.saved_limit(self) -> Watts? { Watts.of(@saved_watts) }
 
 // The limit that every pack has charged at since its last change. Until one is saved it's the least
 // there is, so that no pack is ready early.
 pub fn State.limit(self) -> Watts { @saved_limit() else 1 }
 
 pub fn State.conditions(self, now: Milliseconds) -> Conditions {
-  Conditions { now, outlet: @limit() }
+  Conditions { now, limit: @limit() }
 }
 
 pub fn State.controller(self, id: PackId) -> Controller { @packs.get(id) else Controller() }
@@ -271,8 +273,7 @@ pub fn State.set(
   claim (result is :fresh(_)) == (number > (old self).controller(id).last_setting())
   claim Controller.set.calls.size == 1
   claim before Controller.set(was, _, _, _, conditions) {
-    was == (old self).controller(id)
-      and conditions == Conditions { now, outlet: (old self).limit() }
+    was == (old self).controller(id) and conditions == Conditions { now, limit: (old self).limit() }
   }
 
   // The pack is saved as it is now, and not as it will be later.
@@ -319,8 +320,7 @@ pub fn State.trigger(edit self, id: PackId, number: Number, now: Milliseconds) -
   claim (result is :fresh(_)) == (number > (old self).controller(id).last_trigger)
   claim Controller.trigger.calls.size == 1
   claim before Controller.trigger(was, _, conditions) {
-    was == (old self).controller(id)
-      and conditions == Conditions { now, outlet: (old self).limit() }
+    was == (old self).controller(id) and conditions == Conditions { now, limit: (old self).limit() }
   }
 
   // The pack is saved as it is now, and not as it will be later.
@@ -428,7 +428,7 @@ pub fn State.arrange(
       and asked == number
       and wanted == lineup
       and members == (old self).members(lineup)
-      and conditions == Conditions { now, outlet: (old self).limit() }
+      and conditions == Conditions { now, limit: (old self).limit() }
   }
 
   claim any Rig.arrange(_, _, _, _, _, _) returned handled { handled == result }
@@ -436,7 +436,7 @@ pub fn State.arrange(
     @rigs.row(id) is some(saved) and saved.arrangement == answer and saved.lineup == lineup
   }
 
-  claim @outlet == old @outlet and @rigs.differs_only_at(old @rigs, id)
+  claim @saved_watts == old @saved_watts and @rigs.differs_only_at(old @rigs, id)
   claim if result is not :fresh(_) { identical(self, old self) }
 
   claim if result is :fresh(_) {
@@ -524,7 +524,7 @@ pub fn State.shoot(edit self, id: RigId, number: Number, now: Milliseconds) -> H
     keeps_charge((old self).controller(pack), @controller(pack), @limit())
   }
 
-  claim @outlet == old @outlet and @rigs.differs_only_at(old @rigs, id)
+  claim @saved_watts == old @saved_watts and @rigs.differs_only_at(old @rigs, id)
   claim if result is not :fresh(_) { identical(self, old self) }
   claim if (old self).is_valid() { @is_valid() }
 
@@ -564,13 +564,13 @@ pub fn State.latest_update(self) -> Milliseconds {
 
 // Moves the packs to other outlets. Each is first brought up to date on its old one, or the time
 // that it has been idle would count at the new rate.
-pub fn State.plug_in(edit self, outlet: Watts) {
-  claim @saved_limit() == outlet and identical(@rigs, old @rigs)
+pub fn State.plug_in(edit self, limit: Watts) {
+  claim @saved_limit() == limit and identical(@rigs, old @rigs)
   claim if (old self).is_valid() { @is_valid() }
   claim every id: PackId {
     if (old @packs).row(id) is some(was) {
-      @packs.row(id) is some(now)
-        and now.is_caught_up(was, (old self).conditions((old self).latest_update()))
+      @packs.row(id) is some(saved)
+        and saved.is_caught_up(was, (old self).conditions((old self).latest_update()))
     } else {
       @packs.row(id) is none
     }
@@ -580,7 +580,7 @@ pub fn State.plug_in(edit self, outlet: Watts) {
   for next in 1..pack_count + 1 {
     invariant every id: PackId {
       if id < next and (old @packs).row(id) is some(was) {
-        @packs.row(id) is some(now) and now.is_caught_up(was, conditions)
+        @packs.row(id) is some(saved) and saved.is_caught_up(was, conditions)
       } else {
         identical(@packs.row(id), (old @packs).row(id))
       }
@@ -589,5 +589,5 @@ pub fn State.plug_in(edit self, outlet: Watts) {
     _ = @packs.update(next, controller => controller.catch_up(conditions))
   }
 
-  @outlet = outlet
+  @saved_watts = limit
 }

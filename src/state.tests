@@ -1,6 +1,6 @@
 import ./helpers { at, one_head }
 
-pub fn empty_state(limit: Watts = 1_000) -> State { State { outlet: limit } }
+pub fn empty_state(limit: Watts = 1_000) -> State { State { saved_watts: limit } }
 
 fn Controller.then_fire(self, number: Number, now: Milliseconds = 0) -> Controller {
   var next = copy self
@@ -40,8 +40,8 @@ fn refusal_from(before: State, make_edit: fn(edit State)) -> Text? {
   tx.broken_rule.map(broken => "{broken}")
 }
 
-fn refusal_to_replace(was: Controller, now: Controller) -> Text? {
-  refusal(was, state => state.put(1, now))
+fn refusal_to_replace(was: Controller, changed: Controller) -> Text? {
+  refusal(was, state => state.put(1, changed))
 }
 
 test "no change may forget a trigger" {
@@ -128,15 +128,15 @@ test "no change may lose a swapped head's heat, or move it without a new SWAP" {
 
 test "no change may charge a pack faster than the outlet that it was on" {
   was = Controller().then_set(1)
-  outlet: Watts = each(1_000, 1_001)
-  var now = copy was
-  now.catch_up(at(100, outlet))
+  limit: Watts = each(1_000, 1_001)
+  var changed = copy was
+  changed.catch_up(at(100, limit))
   refused = refusal(was, state => {
-    state.plug_in(outlet)
-    state.put(1, now)
+    state.plug_in(limit)
+    state.put(1, changed)
   })
 
-  if outlet == 1_000 {
+  if limit == 1_000 {
     expect refused is none
   } else {
     expect refused == "a pack can't charge faster than its outlet allows"
@@ -255,10 +255,10 @@ fn rig_after(arrangement: Number, shoots: [Number], now: Milliseconds = 0) -> Ri
   state.rig(1)
 }
 
-fn refusal_to_replace_rig(was: Rig, now: Rig) -> Text? {
+fn refusal_to_replace_rig(was: Rig, changed: Rig) -> Text? {
   var before = State {}
   before.rigs.put(1, was)
-  refusal_from(before, state => state.rigs.put(1, now))
+  refusal_from(before, state => state.rigs.put(1, changed))
 }
 
 test "no change may forget a RIG, or put another lineup under its number" {

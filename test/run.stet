@@ -41,8 +41,8 @@ fn connect(port: net.Port) -> net.Socket {
   socket
 }
 
-// Shoots faster than the pack can charge, and returns the replies.
-fn shoot(port: net.Port, pack: Int) -> List<Text> {
+// Sends triggers faster than the pack can charge, and returns the replies.
+fn fire_pack(port: net.Port, pack: Int) -> List<Text> {
   socket = connect(port)
   confirmation = ask(socket, "SET {pack} 1 matched {portrait}")
   if confirmation != "OK SET {pack} 1 out={portrait} dumped=0 ready_ms=375" {
@@ -131,7 +131,8 @@ fn check_repeats(port: net.Port, heading: Str, first_replies: [Text]) {
 fn main() {
   port = settings.port("PORT") else panic("PORT isn't set")
   first_server = start_server(port, 1_500)
-  replies = tasks.map_index(pack_count, max_tasks: clients_at_once, index => shoot(port, index + 1))
+  replies =
+    tasks.map_index(pack_count, max_tasks: clients_at_once, index => fire_pack(port, index + 1))
   rig_replies = shoot_every_rig(port)
   swap_replies =
     tasks.map_index(pack_count, max_tasks: clients_at_once, index => swap_head(port, index + 1))

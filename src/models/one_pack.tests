@@ -10,7 +10,7 @@ type Pause = Int where 0 <= it <= 2_000
 
 type Step =
   | set(Mode, Look)
-  | shoot(Pause)
+  | fire(Pause)
   | burst(Pause)  // enough frames to overheat a head
   | next_class    // a rest of 40 s
   | repeat(u8)
@@ -18,21 +18,21 @@ type Step =
 
 const model_watts = 2_500
 
-type Shoot {
+type Day {
   controller: Controller = Controller(),
   model: PlainPack = PlainPack {},
   now: Milliseconds = 0,
   shots: List<Shot> = [],
 }
 
-fn Shoot.conditions(self) -> Conditions { at(@now, model_watts) }
+fn Day.conditions(self) -> Conditions { at(@now, model_watts) }
 
-fn Shoot.wait(edit self, time: Milliseconds) {
+fn Day.wait(edit self, time: Milliseconds) {
   for _ in 0..time { _ = @model.tick(model_watts) }
   @now += time
 }
 
-fn Shoot.frame(edit self, pause: Pause) {
+fn Day.frame(edit self, pause: Pause) {
   @wait(pause)
   :fresh(shot) =
     @controller.trigger(@shots.size + 1, @conditions()) else panic("it's a new trigger")
@@ -40,7 +40,7 @@ fn Shoot.frame(edit self, pause: Pause) {
   @shots.push(shot)
 }
 
-fn Shoot.step(edit self, step: Step) {
+fn Day.step(edit self, step: Step) {
   match step {
     :set(mode, look) => {
       division = divided(look.levels)
@@ -48,7 +48,7 @@ fn Shoot.step(edit self, step: Step) {
       handled = @controller.set(@controller.last_setting() + 1, mode, division, @conditions())
       expect handled is :fresh(setup) and setup.outputs == look.levels and setup.dumped == surplus
     }
-    :shoot(pause) => @frame(pause)
+    :fire(pause) => @frame(pause)
     :burst(pause) => for _ in 0..8 { @frame(1_000 + pause / 2) }
     :next_class => @wait(40_000)
     :repeat(back) => {
@@ -65,41 +65,39 @@ fn Shoot.step(edit self, step: Step) {
   @model.check_charge_and_heat(@controller.pack_at(@conditions()))
 }
 
-test "a shoot agrees with the model" (mode: Mode, steps: List<Step>) {
-  var shoot = Shoot {}
-  shoot.step(:set(mode, :group))
-  for step in steps { shoot.step(step) }
+test "a day of triggers agrees with the model" (mode: Mode, steps: List<Step>) {
+  var day = Day {}
+  day.step(:set(mode, :group))
+  for step in steps { day.step(step) }
 }
 
-test "a long, quick shoot agrees with the model, and meets each kind of frame" {
-  var shoot = Shoot {}
+test "a long, quick day agrees with the model, and meets each kind of frame" {
+  var day = Day {}
   for mode in Mode.all {
-    shoot.step(:set(mode, :group))
-    for _ in 0..2 { shoot.step(:shoot(300)) }
-    for _ in 0..15 { shoot.step(:burst(0)) }
-    shoot.step(:repeat(31))
-    shoot.step(:repeat(32))
-    for _ in 0..4 { shoot.step(:next_class) }
+    day.step(:set(mode, :group))
+    for _ in 0..2 { day.step(:fire(300)) }
+    for _ in 0..15 { day.step(:burst(0)) }
+    day.step(:repeat(31))
+    day.step(:repeat(32))
+    for _ in 0..4 { day.step(:next_class) }
   }
 
   verdicts: List<Verdict> = [:full, :held(:charging), :held(:hot), :weak(:charging), :weak(:hot)]
-  for verdict in verdicts {
-    expect shoot.shots.any(shot => shot.flash.verdict == verdict)
-  }
+  for verdict in verdicts { expect day.shots.any(shot => shot.flash.verdict == verdict) }
 }
 
 test "two heads that take turns until both are overheated agree with the model" {
-  var shoot = Shoot {}
-  shoot.step(:set(each(Mode.all), :group))
+  var day = Day {}
+  day.step(:set(each(Mode.all), :group))
   for _ in 0..2 {
-    shoot.step(:burst(0))
-    shoot.step(:swap(0))
+    day.step(:burst(0))
+    day.step(:swap(0))
   }
 
-  expect shoot.model.is_hot == [true, false, false, false, true]
+  expect day.model.is_hot == [true, false, false, false, true]
   for place in 0..4 {
-    shoot.step(:swap(place))
-    shoot.step(:burst(0))
-    shoot.step(:next_class)
+    day.step(:swap(place))
+    day.step(:burst(0))
+    day.step(:next_class)
   }
 }

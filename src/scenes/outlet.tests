@@ -20,11 +20,11 @@ test "a weak outlet charges slowly" {
 type Pause = Int where 100 <= it <= 2_000
 
 test "the status has the charge that this outlet gives, and the wait for the rest" (
-  outlet: Watts,
+  limit: Watts,
   pause: Pause,
 ) {
   with_server(() => {
-    start_with_outlet(outlet)
+    start_with_outlet(limit)
     (_, status) = tasks.all(
       () => send("SET 1 1 matched {portrait}", "desk"),
       () => {
@@ -33,9 +33,9 @@ test "the status has the charge that this outlet gives, and the wait for the res
       },
     )
 
-    charge = min(outlet * pause, 1_500_000)
+    charge = min(limit * pause, 1_500_000)
     joules = quantities.Joules.units(charge).text().without_trailing_zeros()
-    ready_ms = (1_500_000 - charge).ceil_div(outlet)
+    ready_ms = (1_500_000 - charge).ceil_div(limit)
     expect status.ends_with(" charge={joules} heat=0,0,0,0 cool_ms=0,0,0,0 ready_ms={ready_ms}")
   })
 }

@@ -47,14 +47,14 @@ test "copies of a SHOOT that arrive together fire once" {
 
 test "a SHOOT that races one of its packs' triggers lights every head or none" {
   with_charged_rig(() => {
-    (shot, metered) = simulate(only: [], () => {
+    (frame, metered) = simulate(only: [], () => {
       tasks.all(() => send("SHOOT 1 1"), () => send("FIRE 2 1", "meter"))
     })
 
-    if shot == full_volley {
+    if frame == full_volley {
       expect metered.starts_with("OK FIRE 2 1 held:charging out=0,0,0,0 ")
     } else {
-      expect shot.starts_with("OK SHOOT 1 1 held:charging out=0,0,0,0;0,0,0,0 ")
+      expect frame.starts_with("OK SHOOT 1 1 held:charging out=0,0,0,0;0,0,0,0 ")
       expect metered == "OK FIRE 2 1 full out=600,150,0,0 ready_ms=500"
     }
   })

@@ -46,11 +46,11 @@ test "of two SWAPs with one number and different heads, one is made" {
 
 test "a SHOOT that races a SWAP is lit as ever, and heats the head that was in place" {
   with_charged_rig(() => {
-    (shot, swapped) = simulate(only: [], () => {
+    (frame, swapped) = simulate(only: [], () => {
       tasks.all(() => send("SHOOT 1 1"), () => send("SWAP 1 1 1", "crew"))
     })
 
-    expect shot == full_volley and swapped.starts_with("OK SWAP 1 1 ")
+    expect frame == full_volley and swapped.starts_with("OK SWAP 1 1 ")
     status = send("STATUS 1")
     was_swap_first = swapped == first_swap
     expect status.ends_with(" spare_heat=0 spare_cool_ms=0 rig=1") == was_swap_first
