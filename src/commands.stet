@@ -1,11 +1,11 @@
 // Carries out a request. A change is answered only once it's on disk.
 import server/rules
 import server/saved_state
-import ./controller { Changeover, Handled, Setup, Shot }
+import ./controller { SwapAnswer, Handled, SetAnswer, FireAnswer }
 import ./division { Division }
 import ./replies
 import ./requests
-import ./rig { Arrangement, Volley }
+import ./rig { RigAnswer, ShootAnswer }
 import ./state { State, database }
 import ./studio { Studio }
 
@@ -13,26 +13,26 @@ import ./studio { Studio }
 // endless exchange with another server.
 pub fn respond(studio: Studio, datagram: [u8]) -> Text? {
   // What's reported is what the store has returned as saved.
-  claim before replies.shot(shot) {
-    any save<Shot>(_) returned saved { saved == :fresh(shot) or saved == :repeated(shot) }
+  claim before replies.fire_answer(answer) {
+    any save<FireAnswer>(_) returned saved { saved == :fresh(answer) or saved == :repeated(answer) }
   }
 
-  claim before replies.setup(setup) {
-    any save<Setup>(_) returned saved { saved == :fresh(setup) or saved == :repeated(setup) }
+  claim before replies.set_answer(answer) {
+    any save<SetAnswer>(_) returned saved { saved == :fresh(answer) or saved == :repeated(answer) }
   }
 
-  claim before replies.changeover(answer) {
-    any save<Changeover>(_) returned saved { saved == :fresh(answer) or saved == :repeated(answer) }
+  claim before replies.swap_answer(answer) {
+    any save<SwapAnswer>(_) returned saved { saved == :fresh(answer) or saved == :repeated(answer) }
   }
 
-  claim before replies.arrangement(answer) {
-    any save<Arrangement>(_) returned saved {
+  claim before replies.rig_answer(answer) {
+    any save<RigAnswer>(_) returned saved { saved == :fresh(answer) or saved == :repeated(answer) }
+  }
+
+  claim before replies.shoot_answer(answer) {
+    any save<ShootAnswer>(_) returned saved {
       saved == :fresh(answer) or saved == :repeated(answer)
     }
-  }
-
-  claim before replies.volley(volley) {
-    any save<Volley>(_) returned saved { saved == :fresh(volley) or saved == :repeated(volley) }
   }
 
   // A pack or a rig does just what the datagram asks, at a time that came from the studio's clock.
@@ -72,13 +72,20 @@ pub fn respond(studio: Studio, datagram: [u8]) -> Text? {
     :set(id, number, mode, levels) => {
       heading = "SET {id} {number}"
       division = Division.choose(levels) else return "ERR {heading} unmatchable"
-      reply(heading, replies.setup, state => state.set(id, number, mode, division, studio.now()))
+      reply(
+        heading,
+        replies.set_answer,
+        state => state.set(id, number, mode, division, studio.now()),
+      )
     }
-    :fire(id, number) =>
-      reply("FIRE {id} {number}", replies.shot, state => state.trigger(id, number, studio.now()))
+    :fire(id, number) => reply(
+      "FIRE {id} {number}",
+      replies.fire_answer,
+      state => state.trigger(id, number, studio.now()),
+    )
     :swap(id, number, place) => reply(
       "SWAP {id} {number}",
-      replies.changeover,
+      replies.swap_answer,
       state => state.swap(id, number, place, studio.now()),
     )
     :status(id) => {
@@ -87,11 +94,14 @@ pub fn respond(studio: Studio, datagram: [u8]) -> Text? {
     }
     :rig(id, number, lineup) => reply(
       "RIG {id} {number}",
-      replies.arrangement,
+      replies.rig_answer,
       state => state.arrange(id, number, lineup, studio.now()),
     )
-    :shoot(id, number) =>
-      reply("SHOOT {id} {number}", replies.volley, state => state.shoot(id, number, studio.now()))
+    :shoot(id, number) => reply(
+      "SHOOT {id} {number}",
+      replies.shoot_answer,
+      state => state.shoot(id, number, studio.now()),
+    )
     :rig_status(id) => {
       state = database.state()
       rig = state.rig(id)

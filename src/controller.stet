@@ -9,7 +9,7 @@ import ./pack { Backlog, Flash, Mode, Pack, place_after_swap, spare_place }
 import ./quantities { Milliseconds, Watts }
 
 // A repeat of one of this many latest triggers gets its first answer again.
-pub const remembered_shots = 32
+pub const remembered_answers = 32
 
 pub const pack_count = 1_000
 pub const rig_count = 1_000
@@ -27,44 +27,44 @@ pub type Handled<T> =
 
 pub data Conditions { now: Milliseconds, limit: Watts }
 
-// What came of new settings. `outputs` is what the heads will give in a full flash.
-pub data Setup {
+// What came of a SET. `outputs` is what the heads will give in a full flash.
+pub data SetAnswer {
   number: Number,
   outputs: [Energy; head_count],
   dumped: Energy,
   ready_in: Milliseconds,
 }
 
-// What came of a trigger.
-pub data Shot { number: Number, flash: Flash, ready_in: Milliseconds }
+// What came of a FIRE, which is also called a trigger.
+pub data FireAnswer { number: Number, flash: Flash, ready_in: Milliseconds }
 
-// What came of swapping the spare into `place`.
-pub data Changeover { number: Number, place: HeadIndex, ready_in: Milliseconds }
+// What came of a SWAP, which put the spare in `place`.
+pub data SwapAnswer { number: Number, place: HeadIndex, ready_in: Milliseconds }
 
 pub type Controller {
   // The pack is brought up to date only when a request needs it, so `pack_at` says how it is now.
   pub readonly pack: Pack = Pack(),
   pub readonly updated_at: Milliseconds = 0,
 
-  pub readonly setup: Setup? = none,  // the latest
+  pub readonly set_answer: SetAnswer? = none,  // the latest
   pub readonly last_trigger: Int = 0,
-  pub readonly shots: List<Shot> = [],  // The oldest is first.
+  pub readonly fire_answers: List<FireAnswer> = [],  // The oldest is first.
 
   pub readonly rig: RigId? = none,
 
-  pub readonly changeover: Changeover? = none,  // the latest
+  pub readonly swap_answer: SwapAnswer? = none,  // the latest
 }
   // Only triggers that have happened are remembered, and each has one answer.
-  claim @shots.size <= remembered_shots
-  claim every shot in @shots { shot.number <= @last_trigger }
+  claim @fire_answers.size <= remembered_answers
+  claim every answer in @fire_answers { answer.number <= @last_trigger }
 
   // allow(slow-guard): there are at most 32.
-  claim every j in 0..@shots.size {
-    every i in 0..j { @shots[i].number < @shots[j].number }
+  claim every j in 0..@fire_answers.size {
+    every i in 0..j { @fire_answers[i].number < @fire_answers[j].number }
   }
 
   // The confirmation that a repeated SET gets is still true of the pack.
-  claim if @setup is some(setup) { setup.outputs == @pack.division.outputs() }
+  claim if @set_answer is some(answer) { answer.outputs == @pack.division.outputs() }
 
   claim every method { @last_trigger >= old @last_trigger }
 
@@ -73,17 +73,22 @@ pub type Controller {
     every place in 0..=spare_place { @keeps_heat_of(old self, place) }
   }
 
-pub Controller is store.Row
+// Saved data still has these fields' first names.
+pub Controller is store.Row {
+  fire_answers as "shots"
+  swap_answer as "changeover"
+  set_answer as "setup"
+}
 
 pub fn Controller.new() -> Controller { Controller {} }
 
-pub fn Controller.last_setting(self) -> Int { @setup?.number else 0 }
+pub fn Controller.last_setting(self) -> Int { @set_answer?.number else 0 }
 
-pub fn Controller.last_swap(self) -> Int { @changeover?.number else 0 }
+pub fn Controller.last_swap(self) -> Int { @swap_answer?.number else 0 }
 
 // Where the head that `was` had in `place` is, one request later. Only a new SWAP moves it.
 pub spec fn Controller.place_of(self, was: Controller, place: Int) -> Int {
-  if @changeover is some(latest) and latest.number > was.last_swap() {
+  if @swap_answer is some(latest) and latest.number > was.last_swap() {
     place_after_swap(place, latest.place)
   } else {
     place
@@ -127,10 +132,10 @@ pub fn Controller.pack_at(self, conditions: Conditions) -> Pack {
 pub spec fn Controller.is_caught_up(self, was: Controller, conditions: Conditions) -> Bool {
   @pack == was.pack_at(conditions)
     and @updated_at == max(was.updated_at, conditions.now)
-    and @setup == was.setup
+    and @set_answer == was.set_answer
     and @last_trigger == was.last_trigger
-    and @shots == was.shots
-    and @changeover == was.changeover
+    and @fire_answers == was.fire_answers
+    and @swap_answer == was.swap_answer
     and @rig == was.rig
 }
 
@@ -158,10 +163,10 @@ pub spec fn Controller.follows(
     and @pack.mode == was.pack.mode
     and @pack.division == was.pack.division
     and @updated_at == was.updated_at + time
-    and @setup == was.setup
+    and @set_answer == was.set_answer
     and @last_trigger == was.last_trigger
-    and @shots == was.shots
-    and @changeover == was.changeover
+    and @fire_answers == was.fire_answers
+    and @swap_answer == was.swap_answer
 }
 
 pub spec fn Controller.is_rested(self, was: Controller, conditions: Conditions) -> Bool {
@@ -191,24 +196,27 @@ pub fn Controller.set(
   mode: Mode,
   division: Division,
   conditions: Conditions,
-) -> Handled<Setup> {
+) -> Handled<SetAnswer> {
   claim (result is :fresh(_)) == (number > old @last_setting())
   claim @last_setting() == max(number, old @last_setting()) and result is not :taken
   claim if result is not :fresh(_) { identical(self, old self) }
-  claim @last_trigger == old @last_trigger and @shots == old @shots
-  claim @rig == old @rig and @changeover == old @changeover
+  claim @last_trigger == old @last_trigger and @fire_answers == old @fire_answers
+  claim @rig == old @rig and @swap_answer == old @swap_answer
   claim if result is :fresh(_) { @pack.backlog == (old self).pack_at(conditions).backlog }
 
   // A repeat of the latest settings gets their first answer.
-  claim if result is :fresh(setup) | :repeated(setup) { @setup == setup and setup.number == number }
+  claim if result is :fresh(answer) | :repeated(answer) {
+    @set_answer == answer and answer.number == number
+  }
+
   claim (result is :repeated(_))
     == (number == old @last_setting()
       and mode == old @pack.mode
       and division.levels == old @pack.division.levels)
 
   // Changing the settings is no way to skip the wait for charge, or for a head to cool.
-  claim if result is :fresh(setup) {
-    @pack.charge + setup.dumped
+  claim if result is :fresh(answer) {
+    @pack.charge + answer.dumped
         <= old @pack.charge + conditions.limit * (@updated_at - old @updated_at)
       and @updated_at == max(old @updated_at, conditions.now)
       and @pack.heads == (old self).pack_at(conditions).heads
@@ -216,10 +224,10 @@ pub fn Controller.set(
   }
 
   // Only a surplus is dumped, and the wait is that of the pack under its new settings.
-  claim if result is :fresh(setup) {
-    @pack.charge + setup.dumped == (old self).pack_at(conditions).charge
-      and (setup.dumped == 0 or @pack.charge == division.full_charge())
-      and setup.ready_in == @pack.ready_in(conditions.limit)
+  claim if result is :fresh(answer) {
+    @pack.charge + answer.dumped == (old self).pack_at(conditions).charge
+      and (answer.dumped == 0 or @pack.charge == division.full_charge())
+      and answer.ready_in == @pack.ready_in(conditions.limit)
   }
 
   // Settings are confirmed only if they're the ones in force.
@@ -227,12 +235,12 @@ pub fn Controller.set(
     @pack.mode == mode and @pack.division.levels == division.levels
   }
 
-  claim if result is :fresh(setup) {
+  claim if result is :fresh(answer) {
     @pack.division == division
-      and every head in 0..head_count { setup.outputs[head] == @pack.division.output(head) }
+      and every head in 0..head_count { answer.outputs[head] == @pack.division.output(head) }
   }
 
-  if @setup is some(latest) and number <= latest.number {
+  if @set_answer is some(latest) and number <= latest.number {
     is_repeat =
       number == latest.number and mode == @pack.mode and division.levels == @pack.division.levels
     return if is_repeat { :repeated(latest) } else { :stale }
@@ -240,83 +248,90 @@ pub fn Controller.set(
 
   @catch_up(conditions)
   dumped = @pack.set(mode, division)
-  setup = Setup {
+  answer = SetAnswer {
     number,
     outputs: division.outputs(),
     dumped,
     ready_in: @pack.ready_in(conditions.limit),
   }
 
-  @setup = setup
-  :fresh(setup)
+  @set_answer = answer
+  :fresh(answer)
 }
 
-pub fn Controller.trigger(edit self, number: Number, conditions: Conditions) -> Handled<Shot> {
+pub fn Controller.trigger(
+  edit self,
+  number: Number,
+  conditions: Conditions,
+) -> Handled<FireAnswer> {
   claim (result is :fresh(_)) == (number > old @last_trigger)
   claim @last_trigger == max(number, old @last_trigger) and result is not :taken
   claim if result is not :fresh(_) { identical(self, old self) }
-  claim if result is :fresh(shot) | :repeated(shot) { shot.number == number }
+  claim if result is :fresh(answer) | :repeated(answer) { answer.number == number }
 
-  claim @setup == old @setup and @rig == old @rig and @changeover == old @changeover
+  claim @set_answer == old @set_answer and @rig == old @rig and @swap_answer == old @swap_answer
   claim if result is :fresh(_) { @pack.backlog == (old self).pack_at(conditions).backlog }
 
   // The answer is remembered as it was given, with the 31 before it, and a repeat gets just that.
-  claim if result is :fresh(shot) { @shots == (old @shots).last_items(31) + [shot] }
-  claim if result is :repeated(shot) { (old @shots).has(shot) }
-  claim every shot in old @shots {
-    if shot.number == number { result == :repeated(shot) }
+  claim if result is :fresh(answer) {
+    @fire_answers == (old @fire_answers).last_items(31) + [answer]
+  }
+
+  claim if result is :repeated(answer) { (old @fire_answers).has(answer) }
+  claim every answer in old @fire_answers {
+    if answer.number == number { result == :repeated(answer) }
   }
 
   // What's reported is the pack's own flash, so all that `Pack.fire` claims is true of it.
   claim Pack.fire.calls.size == if result is :fresh(_) { 1 } else { 0 }
   claim before Pack.fire(pack) { pack == (old self).pack_at(conditions) }
-  claim if result is :fresh(shot) {
-    any Pack.fire(_) returned flash { flash == shot.flash }
+  claim if result is :fresh(answer) {
+    any Pack.fire(_) returned flash { flash == answer.flash }
   }
 
   // The wait is that of the pack as the flash left it, which `Pack.rest` proves exact.
-  claim if result is :fresh(shot) { shot.ready_in == @pack.ready_in(conditions.limit) }
+  claim if result is :fresh(answer) { answer.ready_in == @pack.ready_in(conditions.limit) }
 
   // A trigger that waited as long as it had to gets the confirmed levels.
-  claim if result is :fresh(shot)
+  claim if result is :fresh(answer)
       and @updated_at - old @updated_at >= old @pack.ready_in(conditions.limit) {
-    shot.flash.outputs == @pack.division.outputs()
+    answer.flash.outputs == @pack.division.outputs()
   }
 
   // In matched mode the reply shows the confirmed levels, or no light at all.
   claim @pack.mode == old @pack.mode and @pack.division == old @pack.division
-  claim if result is :fresh(shot) and @pack.mode is :matched {
-    shot.flash.outputs == @pack.division.outputs() or shot.flash.total() == 0
+  claim if result is :fresh(answer) and @pack.mode is :matched {
+    answer.flash.outputs == @pack.division.outputs() or answer.flash.total() == 0
   }
 
   // All of the light was paid for at the outlet's rate, and no stretch of time is counted twice.
-  claim if result is :fresh(shot) {
-    @pack.charge + shot.flash.total()
+  claim if result is :fresh(answer) {
+    @pack.charge + answer.flash.total()
         <= old @pack.charge + conditions.limit * (@updated_at - old @updated_at)
       and @updated_at == max(old @updated_at, conditions.now)
   }
 
   // No charge goes missing either.
-  claim if result is :fresh(shot) {
-    @pack.charge + shot.flash.total() == (old self).pack_at(conditions).charge
+  claim if result is :fresh(answer) {
+    @pack.charge + answer.flash.total() == (old self).pack_at(conditions).charge
   }
 
   // A head that was overheated stays dark until it has had its time to cool.
-  claim if result is :fresh(shot) {
+  claim if result is :fresh(answer) {
     every head in 0..head_count {
       if (old @pack.heads[head]).is_hot_after(@updated_at - old @updated_at) {
-        shot.flash.outputs[head] == 0
+        answer.flash.outputs[head] == 0
       }
     }
   }
 
   // The pack keeps all of the heat that's due, whether the frame was full, weak or held.
-  claim if result is :fresh(shot) {
+  claim if result is :fresh(answer) {
     every head in 0..head_count {
       @pack.heads[head].follows(
         old @pack.heads[head],
         @updated_at - old @updated_at,
-        shot.flash.outputs[head],
+        answer.flash.outputs[head],
       )
     }
   }
@@ -324,16 +339,18 @@ pub fn Controller.trigger(edit self, number: Number, conditions: Conditions) -> 
   claim if result is :fresh(_) { @pack.spare == (old self).pack_at(conditions).spare }
 
   if number <= @last_trigger {
-    return :repeated(@shots.first_where(shot => shot.number == number) else return :stale)
+    return :repeated(
+      @fire_answers.first_where(answer => answer.number == number) else return :stale
+    )
   }
 
   @catch_up(conditions)
   flash = @pack.fire()
-  shot = Shot { number, flash, ready_in: @pack.ready_in(conditions.limit) }
+  answer = FireAnswer { number, flash, ready_in: @pack.ready_in(conditions.limit) }
   @last_trigger = number
-  if @shots.size >= remembered_shots { _ = @shots.remove(0) }
-  @shots.push(shot)
-  :fresh(shot)
+  if @fire_answers.size >= remembered_answers { _ = @fire_answers.remove(0) }
+  @fire_answers.push(answer)
+  :fresh(answer)
 }
 
 // SWAPs are numbered apart too. A copy of one would put back the head that it took out.
@@ -342,16 +359,19 @@ pub fn Controller.swap(
   number: Number,
   place: HeadIndex,
   conditions: Conditions,
-) -> Handled<Changeover> {
+) -> Handled<SwapAnswer> {
   claim (result is :fresh(_)) == (number > old @last_swap()) and result is not :taken
   claim if result is not :fresh(_) { identical(self, old self) }
-  claim @setup == old @setup and @last_trigger == old @last_trigger and @shots == old @shots
+  claim @set_answer == old @set_answer
+    and @last_trigger == old @last_trigger
+    and @fire_answers == old @fire_answers
   claim @rig == old @rig
 
   // A repeat of the latest SWAP, with the same head, gets its first answer.
-  claim (result is :repeated(_)) == (number == old @last_swap() and old @changeover?.place == place)
+  claim (result is :repeated(_))
+    == (number == old @last_swap() and old @swap_answer?.place == place)
   claim if result is :fresh(answer) | :repeated(answer) {
-    @changeover == answer and answer.number == number and answer.place == place
+    @swap_answer == answer and answer.number == number and answer.place == place
   }
 
   // It takes no time, and the wait is that of the pack with its new head.
@@ -361,16 +381,16 @@ pub fn Controller.swap(
       and answer.ready_in == @pack.ready_in(conditions.limit)
   }
 
-  if @changeover is some(latest) and number <= latest.number {
+  if @swap_answer is some(latest) and number <= latest.number {
     is_repeat = number == latest.number and place == latest.place
     return if is_repeat { :repeated(latest) } else { :stale }
   }
 
   @catch_up(conditions)
   @pack.swap(place)
-  changeover = Changeover { number, place, ready_in: @pack.ready_in(conditions.limit) }
-  @changeover = changeover
-  :fresh(changeover)
+  answer = SwapAnswer { number, place, ready_in: @pack.ready_in(conditions.limit) }
+  @swap_answer = answer
+  :fresh(answer)
 }
 
 // Fires for the pack's rig, which has its own numbers and answers.

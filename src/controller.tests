@@ -7,12 +7,12 @@ test "a trigger that was overtaken by a later one is stale" {
   expect controller.trigger(5, at(0)) is :repeated(_)
 }
 
-test "the latest 32 shots are remembered, and an older trigger is stale" {
+test "the latest 32 answers are remembered, and an older trigger is stale" {
   var controller = Controller()
   for number in 1..=33 { expect controller.trigger(number, at(0)) is :fresh(_) }
 
   expect controller.trigger(1, at(0)) is :stale
-  expect controller.trigger(2, at(0)) is :repeated(shot) and shot.number == 2
+  expect controller.trigger(2, at(0)) is :repeated(answer) and answer.number == 2
 }
 
 test "other settings under a number that's been used are stale" {
@@ -55,9 +55,9 @@ test "triggers that are held don't shorten a hot head's wait, though the bank is
 
   // The seventh flash, at 14 s, left 12,800 J of heat, which takes 68 s to fall to 6,000.
   for index, now in [20_000, 20_001, 81_999] {
-    expect controller.trigger(8 + index, at(now)) is :fresh(shot)
-      and shot.flash.verdict == :held(:hot)
-      and shot.ready_in == 82_000 - now
+    expect controller.trigger(8 + index, at(now)) is :fresh(answer)
+      and answer.flash.verdict == :held(:hot)
+      and answer.ready_in == 82_000 - now
   }
 
   expect controller.trigger(11, at(82_000)) is :fresh(retake) and retake.flash.verdict == :full
@@ -66,8 +66,8 @@ test "triggers that are held don't shorten a hot head's wait, though the bank is
 test "time that passed under the old settings doesn't charge the pack for the new ones" {
   var controller = Controller()
   _ = controller.set(1, :matched, one_head(100_000), at(0))
-  expect controller.set(2, :matched, one_head(500_000), at(60_000)) is :fresh(setup)
-    and setup.ready_in == 400
+  expect controller.set(2, :matched, one_head(500_000), at(60_000)) is :fresh(answer)
+    and answer.ready_in == 400
 }
 
 test "a request with an earlier time doesn't make any time count twice" {

@@ -67,7 +67,7 @@ pub fn with_charged_pack(scenario: fn()) {
   })
 }
 
-pub const full_volley = "OK SHOOT 1 1 full out={portrait};600,150,0,0 ready_ms=1500"
+pub const full_rig_frame = "OK SHOOT 1 1 full out={portrait};600,150,0,0 ready_ms=1500"
 
 // Packs 1 and 2 share an outlet as rig 1.
 pub fn with_charged_rig(scenario: fn()) {

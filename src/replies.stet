@@ -1,20 +1,20 @@
 // The details that follow a reply's heading.
 import ./bank { Energy, Wiring }
-import ./controller { Changeover, Conditions, Controller, Setup, Shot }
+import ./controller { SwapAnswer, Conditions, Controller, SetAnswer, FireAnswer }
 import ./lineup
 import ./pack { Verdict }
 import ./quantities { Joules }
-import ./rig { Arrangement, Rig, Volley }
+import ./rig { RigAnswer, Rig, ShootAnswer }
 
-pub fn setup(setup: Setup) -> Text {
-  "out={for_each_head(setup.outputs)} dumped={joules(setup.dumped)} ready_ms={setup.ready_in}"
+pub fn set_answer(answer: SetAnswer) -> Text {
+  "out={for_each_head(answer.outputs)} dumped={joules(answer.dumped)} ready_ms={answer.ready_in}"
 }
 
-pub fn shot(shot: Shot) -> Text {
-  "{verdict(shot.flash.verdict)} out={for_each_head(shot.flash.outputs)} ready_ms={shot.ready_in}"
+pub fn fire_answer(answer: FireAnswer) -> Text {
+  "{verdict(answer.flash.verdict)} out={for_each_head(answer.flash.outputs)} ready_ms={answer.ready_in}"
 }
 
-pub fn changeover(changeover: Changeover) -> Text { "ready_ms={changeover.ready_in}" }
+pub fn swap_answer(answer: SwapAnswer) -> Text { "ready_ms={answer.ready_in}" }
 
 pub fn status(controller: Controller, conditions: Conditions) -> Text {
   pack = controller.pack_at(conditions)
@@ -29,7 +29,7 @@ pub fn status(controller: Controller, conditions: Conditions) -> Text {
     "cool_ms={pack.heads.map(head => "{head.ready_in()}").join(",")}",
     "ready_ms={pack.ready_in(conditions.limit)}",
   ]
-  if controller.changeover is some(latest) {
+  if controller.swap_answer is some(latest) {
     fields.push("last_swap={latest.number} spare_heat={joules(pack.spare.heat)}")
     fields.push("spare_cool_ms={pack.spare.ready_in()}")
   }
@@ -38,16 +38,16 @@ pub fn status(controller: Controller, conditions: Conditions) -> Text {
   fields.join(" ")
 }
 
-pub fn arrangement(arrangement: Arrangement) -> Text { "ready_ms={arrangement.ready_in}" }
+pub fn rig_answer(answer: RigAnswer) -> Text { "ready_ms={answer.ready_in}" }
 
-pub fn volley(volley: Volley) -> Text {
-  lists = list_or_dash(volley.light.outputs.map(outputs => for_each_head(outputs)), ";")
-  "{verdict(volley.light.verdict)} out={lists} ready_ms={volley.ready_in}"
+pub fn shoot_answer(answer: ShootAnswer) -> Text {
+  lists = list_or_dash(answer.light.outputs.map(outputs => for_each_head(outputs)), ";")
+  "{verdict(answer.light.verdict)} out={lists} ready_ms={answer.ready_in}"
 }
 
 pub fn rig_status(rig: Rig, members: [Controller], conditions: Conditions) -> Text {
   fields: List<Text> = [
-    "last_rig={rig.last_arrangement()}",
+    "last_rig={rig.last_rig()}",
     "last_shoot={rig.last_shoot}",
     "outlet={if members.is_empty() { "none" } else { rig.lineup.sharing.name }}",
     "packs={list_or_dash(rig.lineup.packs.map(id => "{id}"), ",")}",

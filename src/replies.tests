@@ -15,16 +15,16 @@ fn field(word: Str, name: Str) -> Str {
   word.strip_prefix("{name}=") else panic("{word} should be {name}")
 }
 
-test "a trigger's reply reads back as exactly its flash" (answer: Shot) {
-  reply = shot(answer)
+test "a trigger's reply reads back as exactly its flash" (answer: FireAnswer) {
+  reply = fire_answer(answer)
   [word, outputs, wait] = reply.words().list()[..] else panic("there should be three parts")
   expect word == verdict(answer.flash.verdict)
   expect read_energies(field(outputs, "out")) == answer.flash.outputs.map(output => Int(output))
   expect field(wait, "ready_ms").to_int() == answer.ready_in
 }
 
-test "a confirmation reads back as exactly its settings" (answer: Setup) {
-  reply = setup(answer)
+test "a confirmation reads back as exactly its settings" (answer: SetAnswer) {
+  reply = set_answer(answer)
   [outputs, dumped, wait] = reply.words().list()[..] else panic("there should be three parts")
   expect read_energies(field(outputs, "out")) == answer.outputs.map(output => Int(output))
   expect read_energies(field(dumped, "dumped")) == [answer.dumped]
@@ -84,8 +84,8 @@ test "a spare that goes in holds frames for just as long as the status said" (
   expect controller.trigger(8, at(now + wait, limit)) is :fresh(due) and due.flash.verdict == :full
 }
 
-test "a SHOOT's reply reads back as exactly its light" (answer: Volley) {
-  reply = volley(answer)
+test "a SHOOT's reply reads back as exactly its light" (answer: ShootAnswer) {
+  reply = shoot_answer(answer)
   [word, outputs, wait] = reply.words().list()[..] else panic("there should be three parts")
   expect word == verdict(answer.light.verdict)
   if answer.light.outputs.is_empty() {
@@ -100,11 +100,11 @@ test "a SHOOT's reply reads back as exactly its light" (answer: Volley) {
 
 test "the longest reply to a SHOOT fits in a datagram" {
   outputs: List<[Energy; 4]> = List.filled(8, [max_charge - 1; 4])
-  answer = Volley {
+  answer = ShootAnswer {
     number: 1,
     light: lineup.Light { verdict: :held(:charging), outputs },
     ready_in: 1 << 48,
   }
 
-  expect "OK SHOOT 1000 {Int.max_value()} {volley(answer)} repeat\n".size <= 512
+  expect "OK SHOOT 1000 {Int.max_value()} {shoot_answer(answer)} repeat\n".size <= 512
 }

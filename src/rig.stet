@@ -3,39 +3,43 @@
 must not panic
 
 import server/store
-import ./controller { Conditions, Controller, Handled, Number, RigId, remembered_shots }
+import ./controller { Conditions, Controller, Handled, Number, RigId, remembered_answers }
 import ./lineup { Light, Lineup, fire_together, is_seated, ready_in, seat }
 import ./quantities { Milliseconds }
 
-// What came of a new lineup.
-pub data Arrangement { number: Number, ready_in: Milliseconds }
+// What came of a RIG.
+pub data RigAnswer { number: Number, ready_in: Milliseconds }
 
 // What came of a SHOOT.
-pub data Volley { number: Number, light: Light, ready_in: Milliseconds }
+pub data ShootAnswer { number: Number, light: Light, ready_in: Milliseconds }
 
 pub type Rig {
   pub readonly lineup: Lineup = Lineup {},
-  pub readonly arrangement: Arrangement? = none,  // the latest
+  pub readonly rig_answer: RigAnswer? = none,  // the latest
   pub readonly last_shoot: Int = 0,
-  pub readonly volleys: List<Volley> = [],  // The oldest is first.
+  pub readonly shoot_answers: List<ShootAnswer> = [],  // The oldest is first.
 
   // A restart goes on from the latest change, and an empty rig has no pack to keep the time of one.
   pub readonly updated_at: Milliseconds = 0,
 }
   // Only SHOOTs that have happened are remembered, and each has one answer.
-  claim @volleys.size <= remembered_shots
-  claim every volley in @volleys { volley.number <= @last_shoot }
+  claim @shoot_answers.size <= remembered_answers
+  claim every answer in @shoot_answers { answer.number <= @last_shoot }
 
   // allow(slow-guard): there are at most 32.
-  claim every j in 0..@volleys.size {
-    every i in 0..j { @volleys[i].number < @volleys[j].number }
+  claim every j in 0..@shoot_answers.size {
+    every i in 0..j { @shoot_answers[i].number < @shoot_answers[j].number }
   }
 
-pub Rig is store.Row
+// Saved data still has these fields' first names.
+pub Rig is store.Row {
+  rig_answer as "arrangement"
+  shoot_answers as "volleys"
+}
 
 pub fn Rig.new() -> Rig { Rig {} }
 
-pub fn Rig.last_arrangement(self) -> Int { @arrangement?.number else 0 }
+pub fn Rig.last_rig(self) -> Int { @rig_answer?.number else 0 }
 
 // `members` are the new lineup's packs.
 pub fn Rig.arrange(
@@ -45,23 +49,23 @@ pub fn Rig.arrange(
   lineup: Lineup,
   edit members: [Controller],
   conditions: Conditions,
-) -> Handled<Arrangement> {
+) -> Handled<RigAnswer> {
   proved require members.size == lineup.packs.size
 
-  spec is_new = number > old @last_arrangement()
+  spec is_new = number > old @last_rig()
   spec is_free = every member in old members { member.rig is none or member.rig == id }
   claim (result is :fresh(_)) == (is_new and is_free)
     and (result is :taken) == (is_new and not is_free)
-  claim (result is :repeated(_)) == (number == old @last_arrangement() and lineup == old @lineup)
+  claim (result is :repeated(_)) == (number == old @last_rig() and lineup == old @lineup)
   claim if result is not :fresh(_) {
     identical(self, old self) and identical(members, old members)
   }
 
-  claim @last_shoot == old @last_shoot and @volleys == old @volleys
+  claim @last_shoot == old @last_shoot and @shoot_answers == old @shoot_answers
 
   // A lineup is confirmed only if it's the one in force, and a repeat gets its first answer.
   claim if result is :fresh(answer) | :repeated(answer) {
-    @arrangement == answer and answer.number == number and @lineup == lineup
+    @rig_answer == answer and answer.number == number and @lineup == lineup
   }
 
   // The packs keep their settings, charge and heat, and take their new places at one moment.
@@ -76,7 +80,7 @@ pub fn Rig.arrange(
       }
   }
 
-  if @arrangement is some(latest) and number <= latest.number {
+  if @rig_answer is some(latest) and number <= latest.number {
     return if number == latest.number and lineup == @lineup { :repeated(latest) } else { :stale }
   }
 
@@ -84,11 +88,11 @@ pub fn Rig.arrange(
 
   at_start = starting_conditions(members, conditions)
   seat(edit members, id, lineup.sharing, at_start)
-  arrangement = Arrangement { number, ready_in: ready_in(members, at_start) }
+  answer = RigAnswer { number, ready_in: ready_in(members, at_start) }
   @lineup = lineup
-  @arrangement = arrangement
+  @rig_answer = answer
   @updated_at = max(@updated_at, conditions.now)
-  :fresh(arrangement)
+  :fresh(answer)
 }
 
 // Packs that take turns have to count from the same moment, even if a request's time is early.
@@ -108,7 +112,7 @@ pub fn Rig.shoot(
   number: Number,
   edit members: [Controller],
   conditions: Conditions,
-) -> Handled<Volley> {
+) -> Handled<ShootAnswer> {
   proved require members.size == @lineup.packs.size
   claim (result is :fresh(_)) == (number > old @last_shoot) and result is not :taken
   claim @last_shoot == max(number, old @last_shoot)
@@ -116,37 +120,42 @@ pub fn Rig.shoot(
     identical(self, old self) and identical(members, old members)
   }
 
-  claim if result is :fresh(volley) | :repeated(volley) { volley.number == number }
-  claim @lineup == old @lineup and @arrangement == old @arrangement
+  claim if result is :fresh(answer) | :repeated(answer) { answer.number == number }
+  claim @lineup == old @lineup and @rig_answer == old @rig_answer
 
   // The answer is remembered as it was given, with the 31 before it, and a repeat gets just that.
-  claim if result is :fresh(volley) { @volleys == (old @volleys).last_items(31) + [volley] }
-  claim if result is :repeated(volley) { (old @volleys).has(volley) }
-  claim every volley in old @volleys {
-    if volley.number == number { result == :repeated(volley) }
+  claim if result is :fresh(answer) {
+    @shoot_answers == (old @shoot_answers).last_items(31) + [answer]
+  }
+
+  claim if result is :repeated(answer) { (old @shoot_answers).has(answer) }
+  claim every answer in old @shoot_answers {
+    if answer.number == number { result == :repeated(answer) }
   }
 
   // The light that's reported is the light that's due, and each pack gave just its part of it.
-  claim if result is :fresh(volley) {
-    volley.light.is_due_from(old members, conditions)
-      and volley.ready_in == ready_in(members, conditions)
+  claim if result is :fresh(answer) {
+    answer.light.is_due_from(old members, conditions)
+      and answer.ready_in == ready_in(members, conditions)
       and @updated_at == max(old @updated_at, conditions.now)
       and every i in 0..members.size {
-        members[i].follows((old members)[i], conditions, volley.light.outputs[i])
+        members[i].follows((old members)[i], conditions, answer.light.outputs[i])
           and is_seated(members, i, id, @lineup.sharing)
       }
   }
 
   if number <= @last_shoot {
-    return :repeated(@volleys.first_where(volley => volley.number == number) else return :stale)
+    return :repeated(
+      @shoot_answers.first_where(answer => answer.number == number) else return :stale
+    )
   }
 
   light = fire_together(edit members, conditions)
   seat(edit members, id, @lineup.sharing, conditions)
-  volley = Volley { number, light, ready_in: ready_in(members, conditions) }
+  answer = ShootAnswer { number, light, ready_in: ready_in(members, conditions) }
   @last_shoot = number
-  if @volleys.size >= remembered_shots { _ = @volleys.remove(0) }
-  @volleys.push(volley)
+  if @shoot_answers.size >= remembered_answers { _ = @shoot_answers.remove(0) }
+  @shoot_answers.push(answer)
   @updated_at = max(@updated_at, conditions.now)
-  :fresh(volley)
+  :fresh(answer)
 }

@@ -32,8 +32,8 @@ fn play(edit controller: Controller, event: Event) -> [Energy; head_count] {
     :shoot => if controller.pack_at(event.conditions).obstacle() is none {
       return controller.fire_for_rig(event.conditions)
     }
-    :trigger(number) => if controller.trigger(number, event.conditions) is :fresh(shot) {
-      return shot.flash.outputs
+    :trigger(number) => if controller.trigger(number, event.conditions) is :fresh(answer) {
+      return answer.flash.outputs
     }
   }
 
@@ -51,17 +51,17 @@ pub fn copy_is_harmless(
 ) -> Bool {
   claim result
 
-  :fresh(shot) = controller.trigger(number, first) else return true
+  :fresh(original) = controller.trigger(number, first) else return true
   for event in between {
     invariant controller.last_trigger >= number
-    invariant every kept in controller.shots { kept.number != number or kept == shot }
+    invariant every kept in controller.fire_answers { kept.number != number or kept == original }
 
     _ = play(edit controller, event)
   }
 
   match controller.trigger(number, again) {
     :fresh(_) | :taken => false
-    :repeated(answer) => answer == shot
+    :repeated(answer) => answer == original
     :stale => true
   }
 }
@@ -78,9 +78,9 @@ pub fn copy_of_swap_is_harmless(
 ) -> Bool {
   claim result
 
-  :fresh(changeover) = controller.swap(number, place, first) else return true
+  :fresh(original) = controller.swap(number, place, first) else return true
   for event in between {
-    invariant controller.last_swap() > number or controller.changeover == changeover
+    invariant controller.last_swap() > number or controller.swap_answer == original
 
     _ = play(edit controller, event)
   }
@@ -88,7 +88,7 @@ pub fn copy_of_swap_is_harmless(
   before = copy controller
   match controller.swap(number, place, again) {
     :fresh(_) | :taken => false
-    :repeated(answer) => answer == changeover and controller == before
+    :repeated(answer) => answer == original and controller == before
     :stale => controller.last_swap() > number and controller == before
   }
 }
@@ -240,10 +240,10 @@ pub fn copy_of_shoot_is_harmless(
 
   var members = first.members
   if members.size != rig.lineup.packs.size { return true }
-  :fresh(volley) = rig.shoot(id, first.number, edit members, first.conditions) else return true
+  :fresh(original) = rig.shoot(id, first.number, edit members, first.conditions) else return true
   for event in between {
     invariant rig.last_shoot >= first.number
-    invariant every kept in rig.volleys { kept.number != first.number or kept == volley }
+    invariant every kept in rig.shoot_answers { kept.number != first.number or kept == original }
 
     members = event.members
     if members.size != (event.lineup else rig.lineup).packs.size { continue }
@@ -258,7 +258,7 @@ pub fn copy_of_shoot_is_harmless(
   if members.size != rig.lineup.packs.size { return true }
   match rig.shoot(id, first.number, edit members, again.conditions) {
     :fresh(_) | :taken => false
-    :repeated(answer) => answer == volley and members == again.members
+    :repeated(answer) => answer == original and members == again.members
     :stale => members == again.members
   }
 }

@@ -5,15 +5,15 @@ import server/saved_state
 import server/store
 import ./bank { Energy, HeadIndex, head_count }
 import ./controller {
-  Changeover, Conditions, Controller, Handled, Number, PackId, RigId, Setup, Shot, pack_count,
-  no_time_changes_nothing, rig_count,
+  SwapAnswer, Conditions, Controller, Handled, Number, PackId, RigId, SetAnswer, FireAnswer,
+  pack_count, no_time_changes_nothing, rig_count,
 }
 import ./division { Division }
 import ./head { Head }
 import ./lineup { Lineup, is_next, seat }
 import ./pack { Mode }
 import ./quantities { Milliseconds, Watts }
-import ./rig { Arrangement, Rig, Volley, starting_conditions }
+import ./rig { RigAnswer, Rig, ShootAnswer, starting_conditions }
 
 // The outlets' limit, or 0 if none has been saved. It isn't a `Watts?`, since the store won't read
 // a saved `Watts` as one.
@@ -30,6 +30,7 @@ pub type State {
   saved_watts: SavedWatts = 0,
 }
 
+// Saved data still has this field's first name.
 pub State is store.Tables { saved_watts as "outlet" }
 
 pub const database = saved_state.Database<State>.new()
@@ -72,11 +73,11 @@ pub State is saved_state.Stored {
       tx.keeps_rule("a RIG's number can't be used again", all_rigs(before, after, keeps_lineup))
     proved require kept_lineups
 
-    kept_volleys = tx.keeps_rule(
+    kept_shoots = tx.keeps_rule(
       "a SHOOT's number can't be used again, or its answer rewritten",
-      all_rigs(before, after, keeps_volleys),
+      all_rigs(before, after, keeps_shoots),
     )
-    proved require kept_volleys
+    proved require kept_shoots
 
     kept_rig_time =
       tx.keeps_rule("a rig's time can't go back", all_rigs(before, after, keeps_rig_time))
@@ -102,25 +103,27 @@ fn keeps_triggers(was: Controller, changed: Controller) -> Bool {
 // Other settings take a higher number.
 fn keeps_settings(was: Controller, changed: Controller) -> Bool {
   changed.last_setting() > was.last_setting()
-    or (changed.setup == was.setup
+    or (changed.set_answer == was.set_answer
       and changed.pack.mode == was.pack.mode
       and changed.pack.division == was.pack.division)
 }
 
 fn keeps_swaps(was: Controller, changed: Controller) -> Bool {
-  changed.last_swap() > was.last_swap() or changed.changeover == was.changeover
+  changed.last_swap() > was.last_swap() or changed.swap_answer == was.swap_answer
 }
 
 fn keeps_time(was: Controller, changed: Controller) -> Bool { changed.updated_at >= was.updated_at }
 
 fn keeps_answers(was: Controller, changed: Controller) -> Bool {
-  changed.shots.all(shot => shot.number > was.last_trigger or was.shots.has(shot))
+  changed.fire_answers.all(
+    answer => answer.number > was.last_trigger or was.fire_answers.has(answer)
+  )
 }
 
 // Each head is looked for in its old place, unless a SWAP with a new number has moved it.
 fn keeps_heat(was: Controller, changed: Controller) -> Bool {
   var heads = changed.pack.heads, spare = changed.pack.spare
-  if changed.changeover is some(latest) and latest.number > was.last_swap() {
+  if changed.swap_answer is some(latest) and latest.number > was.last_swap() {
     swap(edit heads[latest.place], edit spare)
   }
 
@@ -146,13 +149,15 @@ inline fn all_rigs(before: State, after: State, rule: fn(Rig, Rig) -> Bool) -> B
 }
 
 fn keeps_lineup(was: Rig, changed: Rig) -> Bool {
-  changed.last_arrangement() > was.last_arrangement()
-    or (changed.arrangement == was.arrangement and changed.lineup == was.lineup)
+  changed.last_rig() > was.last_rig()
+    or (changed.rig_answer == was.rig_answer and changed.lineup == was.lineup)
 }
 
-fn keeps_volleys(was: Rig, changed: Rig) -> Bool {
+fn keeps_shoots(was: Rig, changed: Rig) -> Bool {
   changed.last_shoot >= was.last_shoot
-    and changed.volleys.all(volley => volley.number > was.last_shoot or was.volleys.has(volley))
+    and changed.shoot_answers.all(
+      answer => answer.number > was.last_shoot or was.shoot_answers.has(answer)
+    )
 }
 
 fn keeps_rig_time(was: Rig, changed: Rig) -> Bool { changed.updated_at >= was.updated_at }
@@ -269,7 +274,7 @@ pub fn State.set(
   mode: Mode,
   division: Division,
   now: Milliseconds,
-) -> Handled<Setup> {
+) -> Handled<SetAnswer> {
   claim (result is :fresh(_)) == (number > (old self).controller(id).last_setting())
   claim Controller.set.calls.size == 1
   claim before Controller.set(was, _, _, _, conditions) {
@@ -288,10 +293,10 @@ pub fn State.set(
   claim if result is :fresh(_) { @controller(id).pack.division == division }
 
   // Settings that are confirmed are the ones that this pack has saved.
-  claim if result is :fresh(setup) | :repeated(setup) {
+  claim if result is :fresh(answer) | :repeated(answer) {
     @packs.row(id) is some(saved)
-      and saved.setup == setup
-      and setup.number == number
+      and saved.set_answer == answer
+      and answer.number == number
       and saved.pack.mode == mode
       and saved.pack.division.levels == division.levels
   }
@@ -306,8 +311,8 @@ pub fn State.set(
   claim if (old self).is_valid() { @is_valid() }
 
   // The wait still holds once the others have been given their new turns.
-  claim if (old self).is_valid() and result is :fresh(setup) {
-    setup.ready_in == @controller(id).pack.ready_in(@limit())
+  claim if (old self).is_valid() and result is :fresh(answer) {
+    answer.ready_in == @controller(id).pack.ready_in(@limit())
   }
 
   var controller = @controller(id)
@@ -316,7 +321,12 @@ pub fn State.set(
   handled
 }
 
-pub fn State.trigger(edit self, id: PackId, number: Number, now: Milliseconds) -> Handled<Shot> {
+pub fn State.trigger(
+  edit self,
+  id: PackId,
+  number: Number,
+  now: Milliseconds,
+) -> Handled<FireAnswer> {
   claim (result is :fresh(_)) == (number > (old self).controller(id).last_trigger)
   claim Controller.trigger.calls.size == 1
   claim before Controller.trigger(was, _, conditions) {
@@ -330,8 +340,8 @@ pub fn State.trigger(edit self, id: PackId, number: Number, now: Milliseconds) -
 
   // Whatever it answers, dark frames too, is what this pack has saved.
   claim any Controller.trigger(_, _, _) returned handled { handled == result }
-  claim if result is :fresh(shot) | :repeated(shot) {
-    @packs.row(id) is some(saved) and saved.shots.has(shot) and shot.number == number
+  claim if result is :fresh(answer) | :repeated(answer) {
+    @packs.row(id) is some(saved) and saved.fire_answers.has(answer) and answer.number == number
   }
 
   claim every pack: PackId {
@@ -344,8 +354,8 @@ pub fn State.trigger(edit self, id: PackId, number: Number, now: Milliseconds) -
   claim if (old self).is_valid() { @is_valid() }
 
   // The wait still holds once the others have been given their new turns.
-  claim if (old self).is_valid() and result is :fresh(shot) {
-    shot.ready_in == @controller(id).pack.ready_in(@limit())
+  claim if (old self).is_valid() and result is :fresh(answer) {
+    answer.ready_in == @controller(id).pack.ready_in(@limit())
   }
 
   var controller = @controller(id)
@@ -360,17 +370,17 @@ pub fn State.swap(
   number: Number,
   place: HeadIndex,
   now: Milliseconds,
-) -> Handled<Changeover> {
+) -> Handled<SwapAnswer> {
   spec was = (old self).controller(id)
   claim (result is :fresh(_)) == (number > was.last_swap())
-  claim if was.changeover is some(first) and first.number == number and first.place == place {
+  claim if was.swap_answer is some(first) and first.number == number and first.place == place {
     result == :repeated(first)
   }
 
   // A SWAP that's confirmed is the one that this pack has saved.
   claim if result is :fresh(answer) | :repeated(answer) {
     @packs.row(id) is some(saved)
-      and saved.changeover == answer
+      and saved.swap_answer == answer
       and answer.number == number
       and answer.place == place
   }
@@ -420,7 +430,7 @@ pub fn State.arrange(
   number: Number,
   lineup: Lineup,
   now: Milliseconds,
-) -> Handled<Arrangement> {
+) -> Handled<RigAnswer> {
   claim Rig.arrange.calls.size == 1
   claim before Rig.arrange(was, rig_id, asked, wanted, members, conditions) {
     was == (old self).rig(id)
@@ -433,18 +443,18 @@ pub fn State.arrange(
 
   claim any Rig.arrange(_, _, _, _, _, _) returned handled { handled == result }
   claim if result is :fresh(answer) | :repeated(answer) {
-    @rigs.row(id) is some(saved) and saved.arrangement == answer and saved.lineup == lineup
+    @rigs.row(id) is some(saved) and saved.rig_answer == answer and saved.lineup == lineup
   }
 
   claim @saved_watts == old @saved_watts and @rigs.differs_only_at(old @rigs, id)
   claim if result is not :fresh(_) { identical(self, old self) }
 
   claim if result is :fresh(_) {
-    number > (old self).rig(id).last_arrangement()
-      and @rig(id).last_arrangement() == number
+    number > (old self).rig(id).last_rig()
+      and @rig(id).last_rig() == number
       and @rig(id).updated_at == max((old self).rig(id).updated_at, now)
       and @rig(id).last_shoot == (old self).rig(id).last_shoot
-      and @rig(id).volleys == (old self).rig(id).volleys
+      and @rig(id).shoot_answers == (old self).rig(id).shoot_answers
   }
 
   // The packs that join, stay or leave are only brought up to date, and no other is touched.
@@ -484,33 +494,38 @@ pub fn State.arrange(
   handled
 }
 
-pub fn State.shoot(edit self, id: RigId, number: Number, now: Milliseconds) -> Handled<Volley> {
+pub fn State.shoot(
+  edit self,
+  id: RigId,
+  number: Number,
+  now: Milliseconds,
+) -> Handled<ShootAnswer> {
   spec lineup = (old self).rig(id).lineup
   claim (result is :fresh(_)) == (number > (old self).rig(id).last_shoot)
   claim any Rig.shoot(_, _, _, _, _) returned handled { handled == result }
-  claim if result is :fresh(volley) | :repeated(volley) {
-    @rigs.row(id) is some(saved) and saved.volleys.has(volley) and volley.number == number
+  claim if result is :fresh(answer) | :repeated(answer) {
+    @rigs.row(id) is some(saved) and saved.shoot_answers.has(answer) and answer.number == number
   }
 
-  claim every volley in (old self).rig(id).volleys {
-    if volley.number == number { result == :repeated(volley) }
+  claim every answer in (old self).rig(id).shoot_answers {
+    if answer.number == number { result == :repeated(answer) }
   }
 
   claim if result is :fresh(_) {
     @rig(id).updated_at == max((old self).rig(id).updated_at, now)
   }
 
-  claim @rig(id).lineup == lineup and @rig(id).arrangement == (old self).rig(id).arrangement
-  claim keeps_volleys((old self).rig(id), @rig(id))
+  claim @rig(id).lineup == lineup and @rig(id).rig_answer == (old self).rig(id).rig_answer
+  claim keeps_shoots((old self).rig(id), @rig(id))
 
   // Each pack is saved as the light that's reported left it, and no other is touched.
-  claim if result is :fresh(volley) {
-    volley.light.is_due_from((old self).members(lineup), (old self).conditions(now))
+  claim if result is :fresh(answer) {
+    answer.light.is_due_from((old self).members(lineup), (old self).conditions(now))
       and every i in 0..lineup.packs.size {
         @controller(lineup.packs[i]).follows(
           (old self).controller(lineup.packs[i]),
           (old self).conditions(now),
-          volley.light.outputs[i],
+          answer.light.outputs[i],
         )
       }
   }

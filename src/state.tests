@@ -122,7 +122,7 @@ test "no change may lose a swapped head's heat, or move it without a new SWAP" {
 
   // This has the same SWAP as `was`, but the warm head is back in its first place.
   swapped_twice = warm.then_swap(4, 0).then_swap(5, 0)
-  expect swapped_twice.changeover == was.changeover
+  expect swapped_twice.swap_answer == was.swap_answer
   expect refusal_to_replace(was, swapped_twice) == rule
 }
 
@@ -183,8 +183,7 @@ pub fn shared(packs: List<PackId>) -> Lineup { Lineup { sharing: :shared, packs 
 pub fn rigged() -> State {
   var state = empty_state()
   for id in 1..=2 { state.put(id, Controller().then_set(1)) }
-  expect state.arrange(1, 1, shared([1, 2]), 0)
-    == :fresh(Arrangement { number: 1, ready_in: 4_000 })
+  expect state.arrange(1, 1, shared([1, 2]), 0) == :fresh(RigAnswer { number: 1, ready_in: 4_000 })
   state
 }
 
@@ -195,7 +194,7 @@ fn State.joules(self, now: Milliseconds) -> List<Int> {
 
 test "an earlier pack that's fired takes the outlet back" {
   var state = rigged()
-  expect state.trigger(1, 1, 2_500) is :fresh(shot) and shot.ready_in == 2_000
+  expect state.trigger(1, 1, 2_500) is :fresh(answer) and answer.ready_in == 2_000
   expect state.joules(4_500) == [2_000, 500]
   expect state.joules(4_600) == [2_000, 600]
 }
@@ -209,7 +208,7 @@ test "an earlier pack that's turned off gives the outlet up" {
 test "a pack keeps its turn through a SWAP, and a restart goes on from then" {
   var state = rigged()
   id: PackId = each(1, 2)
-  expect state.swap(id, 1, 0, 500) is :fresh(changeover) and changeover.ready_in == 2_000 * id - 500
+  expect state.swap(id, 1, 0, 500) is :fresh(answer) and answer.ready_in == 2_000 * id - 500
   expect state.latest_update() == 500
   expect state.joules(2_500) == [2_000, 500]
 }
@@ -248,10 +247,10 @@ test "no change may charge a pack before its turn" {
 }
 
 // An empty rig that has had this RIG, and then these SHOOTs.
-fn rig_after(arrangement: Number, shoots: [Number], now: Milliseconds = 0) -> Rig {
+fn rig_after(rig_number: Number, shoot_numbers: [Number], now: Milliseconds = 0) -> Rig {
   var state = State {}
-  _ = state.arrange(1, arrangement, Lineup {}, now)
-  for number in shoots { _ = state.shoot(1, number, now) }
+  _ = state.arrange(1, rig_number, Lineup {}, now)
+  for number in shoot_numbers { _ = state.shoot(1, number, now) }
   state.rig(1)
 }
 

@@ -1,5 +1,5 @@
 // Runs the built server on real sockets, at its largest: every pack and every rig, each with a full
-// memory of shots, and a SWAP for every pack while it shares an outlet with seven others. Then it
+// memory of answers, and a SWAP for every pack while it shares an outlet with seven others. Then it
 // kills the server, and checks that a new one remembers them. That one has other outlets, so it
 // begins with the largest change there is, which edits every pack.
 //
@@ -12,7 +12,7 @@ import tasks
 const pack_count = 1_000
 const rig_count = 1_000
 const rig_size = 8
-const remembered_shots = 32
+const remembered_answers = 32
 const clients_at_once = 50
 const portrait = "300,150,75,37.5"
 
@@ -52,7 +52,7 @@ fn fire_pack(port: net.Port, pack: Int) -> List<Text> {
   _ = tasks.sleep(376ms)
 
   var replies = List<Text>()
-  for number in 1..=remembered_shots {
+  for number in 1..=remembered_answers {
     reply = ask(socket, "FIRE {pack} {number}")
     is_full = reply.starts_with("OK FIRE {pack} {number} full out={portrait} ")
     is_held = reply.starts_with("OK FIRE {pack} {number} held:charging out=0,0,0,0 ")
@@ -76,7 +76,7 @@ fn shoot_rig(port: net.Port, rig: Int) -> List<Text> {
   full = List.filled(rig_size, portrait).join(";")
   dark = List.filled(rig_size, "0,0,0,0").join(";")
   var replies = List<Text>()
-  for number in 1..=remembered_shots {
+  for number in 1..=remembered_answers {
     reply = ask(socket, "SHOOT {rig} {number}")
     is_full = reply == "OK SHOOT {rig} {number} full out={full} ready_ms=3000"
     is_held = reply.starts_with("OK SHOOT {rig} {number} held:charging out={dark} ")

@@ -6,7 +6,7 @@ import ../helpers { divided }
 import ../lineup { Light, Lineup }
 import ../pack { Mode, Verdict }
 import ../quantities { Milliseconds, Watts }
-import ../rig { Volley }
+import ../rig { ShootAnswer }
 import ../state { State, empty_state }
 import ./plain_pack { Look, PlainPack }
 
@@ -103,7 +103,7 @@ type Hall {
   model: Model = Model {},
   now: Milliseconds = 0,
   number: Number = 1,  // Every request takes a new one.
-  volleys: [List<Volley>; 2] = [[], []],
+  shoot_answers: [List<ShootAnswer>; 2] = [[], []],
 
   // As things stood at the last change.
   saved: Model = Model {},
@@ -121,23 +121,23 @@ fn Hall.wait(edit self, time: Int) {
 
 fn Hall.set(edit self, which: Which, mode: Mode, look: Look) {
   surplus = @model.packs[which].set(mode, look)
-  expect @state.set(which + 1, @number, mode, divided(look.levels), @now) is :fresh(setup)
-    and setup.dumped == surplus
-    and setup.ready_in == @model.waits()[which]
+  expect @state.set(which + 1, @number, mode, divided(look.levels), @now) is :fresh(answer)
+    and answer.dumped == surplus
+    and answer.ready_in == @model.waits()[which]
   @note_change()
 }
 
 fn Hall.fire(edit self, which: Which) {
-  :fresh(shot) = @state.trigger(which + 1, @number, @now) else panic("it's a new number")
-  @model.packs[which].witness(shot.flash)
-  expect shot.ready_in == @model.waits()[which]
+  :fresh(answer) = @state.trigger(which + 1, @number, @now) else panic("it's a new number")
+  @model.packs[which].witness(answer.flash)
+  expect answer.ready_in == @model.waits()[which]
   @note_change()
 }
 
 fn Hall.swap(edit self, which: Which, place: HeadIndex) {
   @model.packs[which].swap(place)
-  expect @state.swap(which + 1, @number, place, @now) is :fresh(changeover)
-    and changeover.ready_in == @model.waits()[which]
+  expect @state.swap(which + 1, @number, place, @now) is :fresh(answer)
+    and answer.ready_in == @model.waits()[which]
   @note_change()
 }
 
@@ -155,15 +155,15 @@ fn Hall.rig(edit self, team: Team, is_shared: Bool, wanted: [Which]) {
   }
 
   @model.rigs[team] = PlainRig { is_shared, packs }
-  expect handled is :fresh(arrangement) and arrangement.ready_in == @model.rig_wait(team)
+  expect handled is :fresh(answer) and answer.ready_in == @model.rig_wait(team)
   @note_change()
 }
 
 fn Hall.shoot(edit self, team: Team) {
   light = @model.shoot(team)
-  volley = Volley { number: @number, light, ready_in: @model.rig_wait(team) }
-  expect @state.shoot(team + 1, @number, @now) == :fresh(volley)
-  @volleys[team].push(volley)
+  answer = ShootAnswer { number: @number, light, ready_in: @model.rig_wait(team) }
+  expect @state.shoot(team + 1, @number, @now) == :fresh(answer)
+  @shoot_answers[team].push(answer)
   @note_change()
 }
 
@@ -180,7 +180,7 @@ fn Hall.step(edit self, step: Step) {
     }
     :wait(pause) => @wait(pause)
     :repeat(team, back) => {
-      first = @volleys[team].get(@volleys[team].size - 1 - back) else return
+      first = @shoot_answers[team].get(@shoot_answers[team].size - 1 - back) else return
       expect @state.shoot(team + 1, first.number, @now)
         == if back < 32 { :repeated(first) } else { :stale }
     }
@@ -245,7 +245,7 @@ test "a long shoot agrees with the model, and meets each verdict" {
 
   verdicts: List<Verdict> = [:full, :held(:charging), :held(:hot), :held(:off)]
   for verdict in verdicts {
-    expect hall.volleys.any(volleys => volleys.any(volley => volley.light.verdict == verdict))
+    expect hall.shoot_answers.any(of_rig => of_rig.any(answer => answer.light.verdict == verdict))
   }
 }
 
@@ -265,5 +265,6 @@ test "a rig whose hot head is swapped out, and back in too soon, agrees with the
   ]
   for step in steps { hall.step(step) }
 
-  expect hall.volleys[0].last_items(2).map(volley => volley.light.verdict) == [:full, :held(:hot)]
+  expect hall.shoot_answers[0].last_items(2).map(answer => answer.light.verdict)
+    == [:full, :held(:hot)]
 }

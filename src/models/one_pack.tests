@@ -1,6 +1,6 @@
 // One pack through a day's portraits, beside a plain model.
 import ../bank { HeadIndex }
-import ../controller { Conditions, Controller, Shot }
+import ../controller { Conditions, Controller, FireAnswer }
 import ../helpers { at, divided }
 import ../pack { Mode, Verdict }
 import ../quantities { Milliseconds }
@@ -22,7 +22,7 @@ type Day {
   controller: Controller = Controller(),
   model: PlainPack = PlainPack {},
   now: Milliseconds = 0,
-  shots: List<Shot> = [],
+  answers: List<FireAnswer> = [],
 }
 
 fn Day.conditions(self) -> Conditions { at(@now, model_watts) }
@@ -34,10 +34,10 @@ fn Day.wait(edit self, time: Milliseconds) {
 
 fn Day.frame(edit self, pause: Pause) {
   @wait(pause)
-  :fresh(shot) =
-    @controller.trigger(@shots.size + 1, @conditions()) else panic("it's a new trigger")
-  @model.witness(shot.flash)
-  @shots.push(shot)
+  :fresh(answer) =
+    @controller.trigger(@answers.size + 1, @conditions()) else panic("it's a new trigger")
+  @model.witness(answer.flash)
+  @answers.push(answer)
 }
 
 fn Day.step(edit self, step: Step) {
@@ -46,13 +46,15 @@ fn Day.step(edit self, step: Step) {
       division = divided(look.levels)
       surplus = @model.set(mode, look)
       handled = @controller.set(@controller.last_setting() + 1, mode, division, @conditions())
-      expect handled is :fresh(setup) and setup.outputs == look.levels and setup.dumped == surplus
+      expect handled is :fresh(answer)
+        and answer.outputs == look.levels
+        and answer.dumped == surplus
     }
     :fire(pause) => @frame(pause)
     :burst(pause) => for _ in 0..8 { @frame(1_000 + pause / 2) }
     :next_class => @wait(40_000)
     :repeat(back) => {
-      first = @shots.get(@shots.size - 1 - back) else return
+      first = @answers.get(@answers.size - 1 - back) else return
       expect @controller.trigger(first.number, @conditions())
         == if back < 32 { :repeated(first) } else { :stale }
     }
@@ -83,7 +85,9 @@ test "a long, quick day agrees with the model, and meets each kind of frame" {
   }
 
   verdicts: List<Verdict> = [:full, :held(:charging), :held(:hot), :weak(:charging), :weak(:hot)]
-  for verdict in verdicts { expect day.shots.any(shot => shot.flash.verdict == verdict) }
+  for verdict in verdicts {
+    expect day.answers.any(answer => answer.flash.verdict == verdict)
+  }
 }
 
 test "two heads that take turns until both are overheated agree with the model" {

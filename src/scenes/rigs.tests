@@ -1,7 +1,7 @@
 // RIGs and SHOOTs, through races and failures.
 import tasks
 import server/scenarios { power_loss, set_disk_fault, start, wait }
-import ../main { full_volley, save_the_time, send, with_charged_rig, with_server }
+import ../main { full_rig_frame, save_the_time, send, with_charged_rig, with_server }
 
 with scenarios
 
@@ -41,7 +41,8 @@ test "of two rigs that ask for a pack together, one gets it" {
 test "copies of a SHOOT that arrive together fire once" {
   with_charged_rig(() => {
     replies = simulate(only: [], () => tasks.map_index(3, i => send("SHOOT 1 1", "camera-{i}")))
-    expect replies.sorted() == [full_volley, "{full_volley} repeat", "{full_volley} repeat"]
+    expect replies.sorted()
+      == [full_rig_frame, "{full_rig_frame} repeat", "{full_rig_frame} repeat"]
   })
 }
 
@@ -51,7 +52,7 @@ test "a SHOOT that races one of its packs' triggers lights every head or none" {
       tasks.all(() => send("SHOOT 1 1"), () => send("FIRE 2 1", "meter"))
     })
 
-    if frame == full_volley {
+    if frame == full_rig_frame {
       expect metered.starts_with("OK FIRE 2 1 held:charging out=0,0,0,0 ")
     } else {
       expect frame.starts_with("OK SHOOT 1 1 held:charging out=0,0,0,0;0,0,0,0 ")
@@ -75,8 +76,8 @@ test "whatever fails, a SHOOT that's sent again fires every pack once" {
 
     if replies.any(reply => reply.starts_with("OK")) { expect has_fired }
     retry = send("SHOOT 1 1", "camera-again")
-    expect retry == if has_fired { "{full_volley} repeat" } else { full_volley }
-    expect (replies + [retry]).count(reply => reply == full_volley) <= 1
+    expect retry == if has_fired { "{full_rig_frame} repeat" } else { full_rig_frame }
+    expect (replies + [retry]).count(reply => reply == full_rig_frame) <= 1
   })
 }
 
@@ -95,12 +96,12 @@ test "whatever fails, a RIG moves all of its packs or none" {
 
 test "while the disk is full no rig fires or changes, but repeats and the status are answered" {
   with_charged_rig(() => {
-    expect send("SHOOT 1 1") == full_volley
+    expect send("SHOOT 1 1") == full_rig_frame
     wait(1_500ms)
     set_disk_fault(:full)
     expect send("SHOOT 1 2") == "ERR SHOOT 1 2 retry"
     expect send("RIG 1 2 none") == "ERR RIG 1 2 retry"
-    expect send("SHOOT 1 1") == "{full_volley} repeat"
+    expect send("SHOOT 1 1") == "{full_rig_frame} repeat"
     expect send("RIGSTATUS 1")
       == "OK RIGSTATUS 1 last_rig=1 last_shoot=1 outlet=shared packs=1,2 ready_ms=0"
 

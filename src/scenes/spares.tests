@@ -1,7 +1,7 @@
 // SWAPs, through races and failures.
 import tasks
 import server/scenarios { power_loss, set_disk_fault, start, wait }
-import ../main { full_volley, save_the_time, send, with_charged_rig, with_server }
+import ../main { full_rig_frame, save_the_time, send, with_charged_rig, with_server }
 
 with scenarios
 
@@ -50,7 +50,7 @@ test "a SHOOT that races a SWAP is lit as ever, and heats the head that was in p
       tasks.all(() => send("SHOOT 1 1"), () => send("SWAP 1 1 1", "crew"))
     })
 
-    expect frame == full_volley and swapped.starts_with("OK SWAP 1 1 ")
+    expect frame == full_rig_frame and swapped.starts_with("OK SWAP 1 1 ")
     status = send("STATUS 1")
     was_swap_first = swapped == first_swap
     expect status.ends_with(" spare_heat=0 spare_cool_ms=0 rig=1") == was_swap_first
