@@ -1,8 +1,9 @@
 // Carries out a request. A change is answered only once it's on disk.
 import server/rules
 import server/saved_state
-import ./controller { SwapAnswer, Handled, SetAnswer, FireAnswer }
+import ./controller { FireAnswer, SetAnswer, SwapAnswer }
 import ./division { Division }
+import ./numbering { Handled }
 import ./replies
 import ./requests
 import ./rig { RigAnswer, ShootAnswer }

@@ -1,30 +1,15 @@
-// A pack's controller. Datagrams can be repeated and can arrive out of order, so requests are
-// numbered, and the controller acts only on a number that's higher than any it has seen.
+// A pack's controller, which keeps it up to date and answers its numbered requests.
 must not panic
 
 import server/store
 import ./bank { Energy, HeadIndex, head_count }
 import ./division { Division }
+import ./ids { RigId }
+import ./numbering { Handled, Number, remembered_answers }
 import ./pack { Backlog, Flash, Mode, Pack, place_after_swap, spare_place }
 import ./quantities { Milliseconds, Watts }
 
-// A repeat of one of this many latest triggers gets its first answer again.
-pub const remembered_answers = 32
-
-pub const pack_count = 1_000
-pub const rig_count = 1_000
-
-pub type PackId = Int where 1 <= it <= pack_count
-pub type RigId = Int where 1 <= it <= rig_count
-pub type Number = Int where it >= 1
-
-// How a numbered request was handled. Only a `fresh` one changes anything.
-pub type Handled<T> =
-  | fresh(T)
-  | repeated(T)
-  | stale
-  | taken  // A rig asked for a pack that's in another.
-
+// The time of a request, and the most that each outlet gives.
 pub data Conditions { now: Milliseconds, limit: Watts }
 
 // What came of a SET. `outputs` is what the heads will give in a full flash.
@@ -75,9 +60,9 @@ pub type Controller {
 
 // Saved data still has these fields' first names.
 pub Controller is store.Row {
+  set_answer as "setup"
   fire_answers as "shots"
   swap_answer as "changeover"
-  set_answer as "setup"
 }
 
 pub fn Controller.new() -> Controller { Controller {} }

@@ -7,7 +7,8 @@ must not panic
 
 import server/store
 import ./bank { Energy, head_count, max_charge }
-import ./controller { Conditions, Controller, PackId, RigId }
+import ./controller { Conditions, Controller }
+import ./ids { PackId, RigId }
 import ./pack { Backlog, Obstacle, Verdict, max_rig_size }
 import ./quantities { Milliseconds, Watts }
 

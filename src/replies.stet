@@ -1,10 +1,10 @@
 // The details that follow a reply's heading.
 import ./bank { Energy, Wiring }
-import ./controller { SwapAnswer, Conditions, Controller, SetAnswer, FireAnswer }
+import ./controller { Conditions, Controller, FireAnswer, SetAnswer, SwapAnswer }
 import ./lineup
 import ./pack { Verdict }
 import ./quantities { Joules }
-import ./rig { RigAnswer, Rig, ShootAnswer }
+import ./rig { Rig, RigAnswer, ShootAnswer }
 
 pub fn set_answer(answer: SetAnswer) -> Text {
   "out={for_each_head(answer.outputs)} dumped={joules(answer.dumped)} ready_ms={answer.ready_in}"

@@ -2,9 +2,10 @@
 must not panic
 
 import ./bank { Energy, HeadIndex }
-import ./controller { Number, PackId, RigId }
 import ./division { Levels }
+import ./ids { PackId, RigId }
 import ./lineup { Lineup, Sharing, can_be_rigged }
+import ./numbering { Number }
 import ./pack { Mode }
 import ./quantities { Joules }
 

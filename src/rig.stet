@@ -3,8 +3,10 @@
 must not panic
 
 import server/store
-import ./controller { Conditions, Controller, Handled, Number, RigId, remembered_answers }
+import ./controller { Conditions, Controller }
+import ./ids { RigId }
 import ./lineup { Light, Lineup, fire_together, is_seated, ready_in, seat }
+import ./numbering { Handled, Number, remembered_answers }
 import ./quantities { Milliseconds }
 
 // What came of a RIG.

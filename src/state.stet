@@ -5,15 +5,16 @@ import server/saved_state
 import server/store
 import ./bank { Energy, HeadIndex, head_count }
 import ./controller {
-  SwapAnswer, Conditions, Controller, Handled, Number, PackId, RigId, SetAnswer, FireAnswer,
-  pack_count, no_time_changes_nothing, rig_count,
+  Conditions, Controller, FireAnswer, SetAnswer, SwapAnswer, no_time_changes_nothing,
 }
 import ./division { Division }
 import ./head { Head }
+import ./ids { PackId, RigId, pack_count, rig_count }
 import ./lineup { Lineup, is_next, seat }
+import ./numbering { Handled, Number }
 import ./pack { Mode }
 import ./quantities { Milliseconds, Watts }
-import ./rig { RigAnswer, Rig, ShootAnswer, starting_conditions }
+import ./rig { Rig, RigAnswer, ShootAnswer, starting_conditions }
 
 // The outlets' limit, or 0 if none has been saved. It isn't a `Watts?`, since the store won't read
 // a saved `Watts` as one.

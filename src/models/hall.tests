@@ -1,9 +1,10 @@
 // A hall with four packs and two rigs, beside a plain model. The model follows the rules a
 // millisecond at a time, and shares no code with the program.
 import ../bank { Energy, HeadIndex }
-import ../controller { Number, PackId }
 import ../helpers { divided }
+import ../ids { PackId }
 import ../lineup { Light, Lineup }
+import ../numbering { Number }
 import ../pack { Mode, Verdict }
 import ../quantities { Milliseconds, Watts }
 import ../rig { ShootAnswer }

@@ -3,14 +3,16 @@
 // run, and is proved always to return true.
 must not panic
 
-import ./bank { Energy, HeadIndex, head_count }
-import ./controller { Conditions, Controller, Number, RigId }
-import ./division { Division }
-import ./head { Head }
-import ./lineup { Lineup, fire_together, ready_in }
-import ./pack { Backlog, Mode, Pack, spare_place }
-import ./quantities { Milliseconds, Watts }
-import ./rig { Rig }
+import ../bank { Energy, HeadIndex, head_count }
+import ../controller { Conditions, Controller }
+import ../division { Division }
+import ../head { Head }
+import ../ids { RigId }
+import ../lineup { Lineup, fire_together, ready_in }
+import ../numbering { Number }
+import ../pack { Backlog, Mode, Pack, spare_place }
+import ../quantities { Milliseconds, Watts }
+import ../rig { Rig }
 
 pub type Action =
   | set(Number, Mode, Division)
