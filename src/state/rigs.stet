@@ -1,0 +1,155 @@
+// How a RIG or a SHOOT changes the state. Each hands the request to the rig, along with its packs,
+// and saves them all if the request was fresh.
+part of state
+
+pub fn State.arrange(
+  edit self,
+  id: RigId,
+  number: Number,
+  lineup: Lineup,
+  now: Milliseconds,
+) -> Handled<RigAnswer> {
+  claim Rig.arrange.calls.size == 1
+  claim before Rig.arrange(was, rig_id, asked, wanted, members, conditions) {
+    was == (old self).rig(id)
+      and rig_id == id
+      and asked == number
+      and wanted == lineup
+      and members == (old self).members(lineup)
+      and conditions == Conditions { now, limit: (old self).limit() }
+  }
+
+  claim any Rig.arrange(_, _, _, _, _, _) returned handled { handled == result }
+  claim if result is :fresh(answer) | :repeated(answer) {
+    @rigs.row(id) is some(saved) and saved.rig_answer == answer and saved.lineup == lineup
+  }
+
+  claim @saved_watts == old @saved_watts and @rigs.differs_only_at(old @rigs, id)
+  claim if result is not :fresh(_) { identical(self, old self) }
+
+  claim if result is :fresh(_) {
+    number > (old self).rig(id).last_rig()
+      and @rig(id).last_rig() == number
+      and @rig(id).updated_at == max((old self).rig(id).updated_at, now)
+      and @rig(id).last_shoot == (old self).rig(id).last_shoot
+      and @rig(id).shoot_answers == (old self).rig(id).shoot_answers
+  }
+
+  // The packs that join, stay or leave are only brought up to date, and no other is touched.
+  spec start = starting_conditions((old self).members(lineup), (old self).conditions(now))
+  claim if result is :fresh(_) {
+    every pack: PackId {
+      if lineup.packs.has(pack) {
+        @controller(pack).is_rested((old self).controller(pack), start)
+          and @controller(pack).rig == id
+      } else if (old self).rig(id).lineup.packs.has(pack) {
+        @controller(pack).is_rested((old self).controller(pack), (old self).conditions(now))
+          and @controller(pack).rig is none
+          and @controller(pack).pack.backlog == 0
+      } else {
+        identical(@packs.row(pack), (old @packs).row(pack))
+      }
+    }
+  }
+
+  claim every pack: PackId {
+    keeps_charge((old self).controller(pack), @controller(pack), @limit())
+  }
+
+  claim if (old self).is_valid() { @is_valid() }
+
+  var rig = @rig(id), members = @members(lineup)
+  former = rig.lineup
+  conditions = @conditions(now)
+  handled = rig.arrange(id, number, lineup, edit members, conditions)
+  if handled is :fresh(_) {
+    @release(former, conditions)
+    @put_members(lineup, members)  // This takes back any that stay.
+    @rigs.put(id, rig)
+    prove if (old self).is_valid() { @is_valid() } by { reseating_keeps_valid(old self, self, id) }
+  }
+
+  handled
+}
+
+pub fn State.shoot(
+  edit self,
+  id: RigId,
+  number: Number,
+  now: Milliseconds,
+) -> Handled<ShootAnswer> {
+  spec lineup = (old self).rig(id).lineup
+  claim (result is :fresh(_)) == (number > (old self).rig(id).last_shoot)
+  claim any Rig.shoot(_, _, _, _, _) returned handled { handled == result }
+  claim if result is :fresh(answer) | :repeated(answer) {
+    @rigs.row(id) is some(saved) and saved.shoot_answers.has(answer) and answer.number == number
+  }
+
+  claim every answer in (old self).rig(id).shoot_answers {
+    if answer.number == number { result == :repeated(answer) }
+  }
+
+  claim if result is :fresh(_) {
+    @rig(id).updated_at == max((old self).rig(id).updated_at, now)
+  }
+
+  claim @rig(id).lineup == lineup and @rig(id).rig_answer == (old self).rig(id).rig_answer
+  claim keeps_shoots((old self).rig(id), @rig(id))
+
+  // Each pack is saved as the light that's reported left it, and no other is touched.
+  claim if result is :fresh(answer) {
+    answer.light.is_due_from((old self).members(lineup), (old self).conditions(now))
+      and every i in 0..lineup.packs.size {
+        @controller(lineup.packs[i]).follows(
+          (old self).controller(lineup.packs[i]),
+          (old self).conditions(now),
+          answer.light.outputs[i],
+        )
+      }
+  }
+
+  claim every pack: PackId {
+    lineup.packs.has(pack) or identical(@packs.row(pack), (old @packs).row(pack))
+  }
+
+  claim every pack: PackId { keeps_heat((old self).controller(pack), @controller(pack)) }
+  claim every pack: PackId {
+    keeps_charge((old self).controller(pack), @controller(pack), @limit())
+  }
+
+  claim @saved_watts == old @saved_watts and @rigs.differs_only_at(old @rigs, id)
+  claim if result is not :fresh(_) { identical(self, old self) }
+  claim if (old self).is_valid() { @is_valid() }
+
+  var rig = @rig(id)
+  var members = @members(rig.lineup)
+  handled = rig.shoot(id, number, edit members, @conditions(now))
+  if handled is :fresh(_) {
+    @put_members(rig.lineup, members)
+    @rigs.put(id, rig)
+    prove if (old self).is_valid() { @is_in_order(id) }
+    prove if (old self).is_valid() { @is_valid() } by { reseating_keeps_valid(old self, self, id) }
+  }
+
+  handled
+}
+
+// Takes these packs out of their rig, and gives each its own outlet.
+fn State.release(edit self, lineup: Lineup, conditions: Conditions) {
+  claim every id: PackId {
+    if lineup.packs.has(id) {
+      @packs.row(id) is some(saved)
+        and saved.is_rested((old self).controller(id), conditions)
+        and saved.rig is none
+        and saved.pack.backlog == 0
+    } else {
+      identical(@packs.row(id), (old @packs).row(id))
+    }
+  }
+
+  claim identical(self, State { ..old self, packs: @packs })
+
+  var members = @members(lineup)
+  for edit member in members { member.move_to(none, 0, conditions) }
+  @put_members(lineup, members)
+}
