@@ -45,6 +45,9 @@ pub fn State.saved_limit(self) -> Watts? { Watts.of(@saved_watts) }
 pub fn State.limit(self) -> Watts { @saved_limit() else 1 }
 
 pub fn State.conditions(self, now: Milliseconds) -> Conditions {
+  // Other claims call this, so they'd share a slip in it.
+  claim result.now == now and result.limit == @limit()
+
   Conditions { now, limit: @limit() }
 }
 

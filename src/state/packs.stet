@@ -10,18 +10,17 @@ pub fn State.set(
   division: Division,
   now: Milliseconds,
 ) -> Handled<SetAnswer> {
-  claim (result is :fresh(_)) == (number > (old self).controller(id).last_setting())
-  claim Controller.set.calls.size == 1
-  claim before Controller.set(was, _, _, _, conditions) {
-    was == (old self).controller(id) and conditions == Conditions { now, limit: (old self).limit() }
-  }
-
-  // The pack is saved as it is now, and not as it will be later.
-  claim if result is :fresh(_) {
-    @controller(id).updated_at == max((old self).controller(id).updated_at, now)
-  }
+  spec was = (old self).controller(id)
+  claim (result is :fresh(_)) == (number > was.last_setting())
+  claim @follows_pack_request(old self, id, now, is_fresh: result is :fresh(_))
+  claim if result is :fresh(answer) { @confirms_wait(old self, id, answer.ready_in) }
 
   // The answer is the pack's own, so a repeat gets its first one.
+  claim Controller.set.calls.size == 1
+  claim before Controller.set(asked, _, _, _, conditions) {
+    asked == was and conditions == (old self).conditions(now)
+  }
+
   claim any Controller.set(_, _, _, _, _) returned handled { handled == result }
 
   // The division that was chosen is the one that's put in force.
@@ -36,20 +35,6 @@ pub fn State.set(
       and saved.pack.division.levels == division.levels
   }
 
-  claim every pack: PackId {
-    keeps_charge((old self).controller(pack), @controller(pack), @limit())
-  }
-
-  claim identical(self, State { ..old self, packs: @packs })
-  claim @only_rested_beside(old self, id, (old self).controller(id).rig, now)
-  claim if result is not :fresh(_) { identical(self, old self) }
-  claim if (old self).is_valid() { @is_valid() }
-
-  // The wait still holds once the others have been given their new turns.
-  claim if (old self).is_valid() and result is :fresh(answer) {
-    answer.ready_in == @controller(id).pack.ready_in(@limit())
-  }
-
   var controller = @controller(id)
   handled = controller.set(number, mode, division, @conditions(now))
   if handled is :fresh(_) { @put_changed(id, controller, now) }
@@ -62,35 +47,22 @@ pub fn State.trigger(
   number: Number,
   now: Milliseconds,
 ) -> Handled<FireAnswer> {
-  claim (result is :fresh(_)) == (number > (old self).controller(id).last_trigger)
+  spec was = (old self).controller(id)
+  claim (result is :fresh(_)) == (number > was.last_trigger)
+  claim @follows_pack_request(old self, id, now, is_fresh: result is :fresh(_))
+  claim if result is :fresh(answer) { @confirms_wait(old self, id, answer.ready_in) }
+
+  // The answer is the pack's own, so a repeat gets its first one.
   claim Controller.trigger.calls.size == 1
-  claim before Controller.trigger(was, _, conditions) {
-    was == (old self).controller(id) and conditions == Conditions { now, limit: (old self).limit() }
+  claim before Controller.trigger(asked, _, conditions) {
+    asked == was and conditions == (old self).conditions(now)
   }
 
-  // The pack is saved as it is now, and not as it will be later.
-  claim if result is :fresh(_) {
-    @controller(id).updated_at == max((old self).controller(id).updated_at, now)
-  }
+  claim any Controller.trigger(_, _, _) returned handled { handled == result }
 
   // Whatever it answers, dark frames too, is what this pack has saved.
-  claim any Controller.trigger(_, _, _) returned handled { handled == result }
   claim if result is :fresh(answer) | :repeated(answer) {
     @packs.row(id) is some(saved) and saved.fire_answers.has(answer) and answer.number == number
-  }
-
-  claim every pack: PackId {
-    keeps_charge((old self).controller(pack), @controller(pack), @limit())
-  }
-
-  claim identical(self, State { ..old self, packs: @packs })
-  claim @only_rested_beside(old self, id, (old self).controller(id).rig, now)
-  claim if result is not :fresh(_) { identical(self, old self) }
-  claim if (old self).is_valid() { @is_valid() }
-
-  // The wait still holds once the others have been given their new turns.
-  claim if (old self).is_valid() and result is :fresh(answer) {
-    answer.ready_in == @controller(id).pack.ready_in(@limit())
   }
 
   var controller = @controller(id)
@@ -108,6 +80,10 @@ pub fn State.swap(
 ) -> Handled<SwapAnswer> {
   spec was = (old self).controller(id)
   claim (result is :fresh(_)) == (number > was.last_swap())
+  claim @follows_pack_request(old self, id, now, is_fresh: result is :fresh(_))
+  claim if result is :fresh(answer) { @confirms_wait(old self, id, answer.ready_in) }
+
+  // A repeat of the latest SWAP, with the same head, gets its first answer.
   claim if was.swap_answer is some(first) and first.number == number and first.place == place {
     result == :repeated(first)
   }
@@ -120,18 +96,10 @@ pub fn State.swap(
       and answer.place == place
   }
 
-  // The pack is saved as it is now, with the two heads exchanged. It keeps its turn, and the wait
-  // still holds once the others have been brought up to date.
-  claim if result is :fresh(_) { @controller(id).updated_at == max(was.updated_at, now) }
-  claim if (old self).is_valid() and result is :fresh(answer) {
+  // The two heads are exchanged, and the pack keeps its turn.
+  claim if (old self).is_valid() and result is :fresh(_) {
     @controller(id).pack.is_swap_of(was.pack_at((old self).conditions(now)), place)
-      and answer.ready_in == @controller(id).pack.ready_in(@limit())
   }
-
-  claim identical(self, State { ..old self, packs: @packs })
-  claim @only_rested_beside(old self, id, was.rig, now)
-  claim if result is not :fresh(_) { identical(self, old self) }
-  claim if (old self).is_valid() { @is_valid() }
 
   var controller = @controller(id)
   handled = controller.swap(number, place, @conditions(now))
@@ -139,13 +107,45 @@ pub fn State.swap(
   handled
 }
 
+// What a SET, a FIRE and a SWAP all promise. One that's fresh saves its pack as it is now, and not
+// as it will be later. It touches only that pack and those on its outlet, and keeps the store's
+// rules. Any other changes nothing.
+spec fn State.follows_pack_request(
+  self,
+  was: State,
+  id: PackId,
+  now: Milliseconds,
+  is_fresh: Bool,
+) -> Bool {
+  if not is_fresh { return identical(self, was) }
+
+  @controller(id).updated_at == max(was.controller(id).updated_at, now)
+    and identical(self, State { ..was, packs: @packs })
+    and @only_rested_beside(was, id, was.controller(id).rig, now)
+    and every pack: PackId {
+      keeps_pack_rules(was.controller(pack), @controller(pack), @limit())
+    }
+    and if was.is_valid() { @is_valid() }
+}
+
+// Whether the wait in a pack's answer still holds, once the others have been given their new turns.
+spec fn State.confirms_wait(self, was: State, id: PackId, ready_in: Milliseconds) -> Bool {
+  if was.is_valid() { ready_in == @controller(id).pack.ready_in(@limit()) }
+}
+
 // Saves a pack after a request of its own. If it shares an outlet, the others' turns may change.
 fn State.put_changed(edit self, id: PackId, controller: Controller, now: Milliseconds) {
   proved require controller.updated_at >= now
+  proved require keeps_pack_rules(@controller(id), controller, @limit())
   spec conditions = (old self).conditions(now)
   claim @packs.row(id) is some(saved) and saved.is_rested(controller, conditions)
   claim @only_rested_beside(old self, id, controller.rig, now)
   claim identical(self, State { ..old self, packs: @packs })
+  claim every pack: PackId {
+    keeps_pack_rules((old self).controller(pack), @controller(pack), @limit())
+  } by {
+    resting_keeps_rules((old self).controller(pack), @controller(pack), conditions)
+  }
 
   spec was = (old self).controller(id)
   spec was_valid = (old self).is_valid()
@@ -162,6 +162,15 @@ fn State.put_changed(edit self, id: PackId, controller: Controller, now: Millise
   var members = @members(lineup)
   seat(edit members, rig, lineup.sharing, @conditions(now))
   @put_members(lineup, members)
+
+  // The pack is one of this rig's, so no pack outside the rig has changed.
+  prove if was_valid { lineup.packs.has(id) }
+  prove every pack: PackId {
+    pack == id
+      or lineup.packs.has(pack)
+      or identical(@controller(pack), (old self).controller(pack))
+  }
+
   prove if was_valid { @is_in_order(rig) }
   prove if was_valid { @is_valid() } by { reseating_keeps_valid(old self, self, rig) }
   prove if was_valid { @controller(id).pack.backlog == controller.pack.backlog } by {

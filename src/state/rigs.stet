@@ -9,14 +9,18 @@ pub fn State.arrange(
   lineup: Lineup,
   now: Milliseconds,
 ) -> Handled<RigAnswer> {
+  spec was = (old self).rig(id)
+  claim @follows_rig_request(old self, id, now, is_fresh: result is :fresh(_))
+
+  // The answer is the rig's own, and a lineup that's confirmed is the one that it has saved.
   claim Rig.arrange.calls.size == 1
-  claim before Rig.arrange(was, rig_id, asked, wanted, members, conditions) {
-    was == (old self).rig(id)
+  claim before Rig.arrange(asked, rig_id, given_number, wanted, members, conditions) {
+    asked == was
       and rig_id == id
-      and asked == number
+      and given_number == number
       and wanted == lineup
       and members == (old self).members(lineup)
-      and conditions == Conditions { now, limit: (old self).limit() }
+      and conditions == (old self).conditions(now)
   }
 
   claim any Rig.arrange(_, _, _, _, _, _) returned handled { handled == result }
@@ -24,15 +28,11 @@ pub fn State.arrange(
     @rigs.row(id) is some(saved) and saved.rig_answer == answer and saved.lineup == lineup
   }
 
-  claim @saved_watts == old @saved_watts and @rigs.differs_only_at(old @rigs, id)
-  claim if result is not :fresh(_) { identical(self, old self) }
-
   claim if result is :fresh(_) {
-    number > (old self).rig(id).last_rig()
+    number > was.last_rig()
       and @rig(id).last_rig() == number
-      and @rig(id).updated_at == max((old self).rig(id).updated_at, now)
-      and @rig(id).last_shoot == (old self).rig(id).last_shoot
-      and @rig(id).shoot_answers == (old self).rig(id).shoot_answers
+      and @rig(id).last_shoot == was.last_shoot
+      and @rig(id).shoot_answers == was.shoot_answers
   }
 
   // The packs that join, stay or leave are only brought up to date, and no other is touched.
@@ -42,7 +42,7 @@ pub fn State.arrange(
       if lineup.packs.has(pack) {
         @controller(pack).is_rested((old self).controller(pack), start)
           and @controller(pack).rig == id
-      } else if (old self).rig(id).lineup.packs.has(pack) {
+      } else if was.lineup.packs.has(pack) {
         @controller(pack).is_rested((old self).controller(pack), (old self).conditions(now))
           and @controller(pack).rig is none
           and @controller(pack).pack.backlog == 0
@@ -55,8 +55,6 @@ pub fn State.arrange(
   claim every pack: PackId {
     keeps_charge((old self).controller(pack), @controller(pack), @limit())
   }
-
-  claim if (old self).is_valid() { @is_valid() }
 
   var rig = @rig(id), members = @members(lineup)
   former = rig.lineup
@@ -78,23 +76,23 @@ pub fn State.shoot(
   number: Number,
   now: Milliseconds,
 ) -> Handled<ShootAnswer> {
-  spec lineup = (old self).rig(id).lineup
-  claim (result is :fresh(_)) == (number > (old self).rig(id).last_shoot)
+  spec was = (old self).rig(id)
+  spec lineup = was.lineup
+  claim (result is :fresh(_)) == (number > was.last_shoot)
+  claim @follows_rig_request(old self, id, now, is_fresh: result is :fresh(_))
+
+  // The answer is the rig's own and is saved with it, so a repeat gets its first one.
   claim any Rig.shoot(_, _, _, _, _) returned handled { handled == result }
   claim if result is :fresh(answer) | :repeated(answer) {
     @rigs.row(id) is some(saved) and saved.shoot_answers.has(answer) and answer.number == number
   }
 
-  claim every answer in (old self).rig(id).shoot_answers {
+  claim every answer in was.shoot_answers {
     if answer.number == number { result == :repeated(answer) }
   }
 
-  claim if result is :fresh(_) {
-    @rig(id).updated_at == max((old self).rig(id).updated_at, now)
-  }
-
-  claim @rig(id).lineup == lineup and @rig(id).rig_answer == (old self).rig(id).rig_answer
-  claim keeps_shoots((old self).rig(id), @rig(id))
+  claim @rig(id).lineup == lineup and @rig(id).rig_answer == was.rig_answer
+  claim keeps_shoots(was, @rig(id))
 
   // Each pack is saved as the light that's reported left it, and no other is touched.
   claim if result is :fresh(answer) {
@@ -117,10 +115,6 @@ pub fn State.shoot(
     keeps_charge((old self).controller(pack), @controller(pack), @limit())
   }
 
-  claim @saved_watts == old @saved_watts and @rigs.differs_only_at(old @rigs, id)
-  claim if result is not :fresh(_) { identical(self, old self) }
-  claim if (old self).is_valid() { @is_valid() }
-
   var rig = @rig(id)
   var members = @members(rig.lineup)
   handled = rig.shoot(id, number, edit members, @conditions(now))
@@ -132,6 +126,23 @@ pub fn State.shoot(
   }
 
   handled
+}
+
+// What a RIG and a SHOOT both promise. One that's fresh saves its rig as it is now, and touches no
+// other rig. Any other changes nothing.
+spec fn State.follows_rig_request(
+  self,
+  was: State,
+  id: RigId,
+  now: Milliseconds,
+  is_fresh: Bool,
+) -> Bool {
+  if not is_fresh { return identical(self, was) }
+
+  @rig(id).updated_at == max(was.rig(id).updated_at, now)
+    and @saved_watts == was.saved_watts
+    and @rigs.differs_only_at(was.rigs, id)
+    and if was.is_valid() { @is_valid() }
 }
 
 // Takes these packs out of their rig, and gives each its own outlet.

@@ -111,6 +111,21 @@ fn keeps_charge(was: Controller, changed: Controller, limit: Watts) -> Bool {
   changed.pack.charge <= was.pack.charge + supply - min(supply, was.pack.backlog)
 }
 
+// All of the rules for one pack. The changes claim this, and the proof of each rule rests on it.
+spec fn keeps_pack_rules(was: Controller, changed: Controller, limit: Watts) -> Bool {
+  keeps_triggers(was, changed)
+    and keeps_settings(was, changed)
+    and keeps_swaps(was, changed)
+    and keeps_time(was, changed)
+    and keeps_answers(was, changed)
+    and keeps_heat(was, changed)
+    and keeps_charge(was, changed, limit)
+}
+
+proof fn resting_keeps_rules(was: Controller, rested: Controller, conditions: Conditions) {
+  claim if rested.is_rested(was, conditions) { keeps_pack_rules(was, rested, conditions.limit) }
+}
+
 inline fn all_rigs(before: State, after: State, rule: fn(Rig, Rig) -> Bool) -> Bool {
   after.rigs.all_changes(before.rigs, (_, was, changed) => rule(was else Rig(), changed else Rig()))
 }
