@@ -131,9 +131,9 @@ pub fn Controller.catch_up(edit self, conditions: Conditions) {
   @updated_at = max(@updated_at, conditions.now)
 }
 
-// Whether this is what `was` becomes by resting until now, and then giving `light`. It may have
-// been given another place.
-pub spec fn Controller.follows(
+// Whether the pack is what that of `was` becomes by resting until now, and then giving `light`. It
+// has just the charge and the heat that are due. It may have been given another place.
+spec fn Controller.pack_follows(
   self,
   was: Controller,
   conditions: Conditions,
@@ -148,6 +148,16 @@ pub spec fn Controller.follows(
     and @pack.mode == was.pack.mode
     and @pack.division == was.pack.division
     and @updated_at == was.updated_at + time
+}
+
+// The same, for a controller that has had no request of its own, and so has the same answers.
+pub spec fn Controller.follows(
+  self,
+  was: Controller,
+  conditions: Conditions,
+  light: [Energy; head_count],
+) -> Bool {
+  @pack_follows(was, conditions, light)
     and @set_answer == was.set_answer
     and @last_trigger == was.last_trigger
     and @fire_answers == was.fire_answers
@@ -199,16 +209,14 @@ pub fn Controller.set(
       and mode == old @pack.mode
       and division.levels == old @pack.division.levels)
 
-  // Changing the settings is no way to skip the wait for charge, or for a head to cool.
-  claim if result is :fresh(answer) {
-    @pack.charge + answer.dumped
-        <= old @pack.charge + conditions.limit * (@updated_at - old @updated_at)
-      and @updated_at == max(old @updated_at, conditions.now)
+  // Changing the settings is no way to skip the wait for a head to cool.
+  claim if result is :fresh(_) {
+    @updated_at == max(old @updated_at, conditions.now)
       and @pack.heads == (old self).pack_at(conditions).heads
       and @pack.spare == (old self).pack_at(conditions).spare
   }
 
-  // Only a surplus is dumped, and the wait is that of the pack under its new settings.
+  // It gains no charge and dumps only a surplus, and the wait is that of its new settings.
   claim if result is :fresh(answer) {
     @pack.charge + answer.dumped == (old self).pack_at(conditions).charge
       and (answer.dumped == 0 or @pack.charge == division.full_charge())
@@ -253,9 +261,7 @@ pub fn Controller.trigger(
   claim @last_trigger == max(number, old @last_trigger) and result is not :taken
   claim if result is not :fresh(_) { identical(self, old self) }
   claim if result is :fresh(answer) | :repeated(answer) { answer.number == number }
-
   claim @set_answer == old @set_answer and @rig == old @rig and @swap_answer == old @swap_answer
-  claim if result is :fresh(_) { @pack.backlog == (old self).pack_at(conditions).backlog }
 
   // The answer is remembered as it was given, with the 31 before it, and a repeat gets just that.
   claim if result is :fresh(answer) {
@@ -267,11 +273,19 @@ pub fn Controller.trigger(
     if answer.number == number { result == :repeated(answer) }
   }
 
-  // What's reported is the pack's own flash, so all that `Pack.fire` claims is true of it.
+  // What's reported is the pack's own flash, so all that `Pack.fire` claims is true of it. It's all
+  // or nothing in matched mode, and a head that's still overheated gives none of it.
   claim Pack.fire.calls.size == if result is :fresh(_) { 1 } else { 0 }
   claim before Pack.fire(pack) { pack == (old self).pack_at(conditions) }
   claim if result is :fresh(answer) {
     any Pack.fire(_) returned flash { flash == answer.flash }
+  }
+
+  // Whether the frame was full, weak or held, the pack loses just that charge and gains just that
+  // heat. It keeps its turn at the outlet.
+  claim if result is :fresh(answer) {
+    @pack_follows(old self, conditions, answer.flash.outputs)
+      and @pack.backlog == (old self).pack_at(conditions).backlog
   }
 
   // The wait is that of the pack as the flash left it, which `Pack.rest` proves exact.
@@ -282,46 +296,6 @@ pub fn Controller.trigger(
       and @updated_at - old @updated_at >= old @pack.ready_in(conditions.limit) {
     answer.flash.outputs == @pack.division.outputs()
   }
-
-  // In matched mode the reply shows the confirmed levels, or no light at all.
-  claim @pack.mode == old @pack.mode and @pack.division == old @pack.division
-  claim if result is :fresh(answer) and @pack.mode is :matched {
-    answer.flash.outputs == @pack.division.outputs() or answer.flash.total() == 0
-  }
-
-  // All of the light was paid for at the outlet's rate, and no stretch of time is counted twice.
-  claim if result is :fresh(answer) {
-    @pack.charge + answer.flash.total()
-        <= old @pack.charge + conditions.limit * (@updated_at - old @updated_at)
-      and @updated_at == max(old @updated_at, conditions.now)
-  }
-
-  // No charge goes missing either.
-  claim if result is :fresh(answer) {
-    @pack.charge + answer.flash.total() == (old self).pack_at(conditions).charge
-  }
-
-  // A head that was overheated stays dark until it has had its time to cool.
-  claim if result is :fresh(answer) {
-    every head in 0..head_count {
-      if (old @pack.heads[head]).is_hot_after(@updated_at - old @updated_at) {
-        answer.flash.outputs[head] == 0
-      }
-    }
-  }
-
-  // The pack keeps all of the heat that's due, whether the frame was full, weak or held.
-  claim if result is :fresh(answer) {
-    every head in 0..head_count {
-      @pack.heads[head].follows(
-        old @pack.heads[head],
-        @updated_at - old @updated_at,
-        answer.flash.outputs[head],
-      )
-    }
-  }
-
-  claim if result is :fresh(_) { @pack.spare == (old self).pack_at(conditions).spare }
 
   if number <= @last_trigger {
     return :repeated(

@@ -10,7 +10,7 @@ import ./quantities { Milliseconds }
 const overheated_at = 12_000_000
 const cooled_at = 6_000_000
 
-pub const cooling_watts = 100
+const cooling_watts = 100
 
 // The flash that overheats a head can be as large as the whole bank.
 pub type Heat = Int where 0 <= it < overheated_at + max_charge

@@ -4,7 +4,7 @@ must not panic
 import server/store
 import ./bank { Energy, Fill, HeadIndex, head_count, max_charge }
 import ./division { Division }
-import ./head { Head, cooling_watts }
+import ./head { Head }
 import ./quantities { Milliseconds, Watts }
 
 pub type Mode =
@@ -113,15 +113,9 @@ pub fn Pack.shortfall(self) -> Energy { @division.full_charge() - @charge }
 
 // Lets time pass.
 pub fn Pack.rest(edit self, time: Milliseconds, limit: Watts) {
-  claim old @charge <= @charge <= old @charge + limit * time
   claim @charge == min(old @charge + max(limit * time - old @backlog, 0), @division.full_charge())
   claim @backlog == max(old @backlog - limit * time, 0)
   claim @mode == old @mode and @division == old @division
-  claim every head in 0..head_count {
-    @heads[head].is_overheated == (time < old @heads[head].ready_in())
-      and @heads[head].heat == max(old @heads[head].heat - cooling_watts * time, 0)
-  }
-
   claim every head in 0..head_count { @heads[head].follows(old @heads[head], time, 0) }
   claim @spare.follows(old @spare, time, 0)
 

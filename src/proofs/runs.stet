@@ -26,6 +26,11 @@ pub data Event { action: Action, conditions: Conditions }
 
 // Returns the light that each head gave.
 fn play(edit controller: Controller, event: Event) -> [Energy; head_count] {
+  // This is one step of `light_is_paid_for`.
+  claim controller.pack.charge + result.sum()
+    <= old controller.pack.charge
+      + event.conditions.limit * (controller.updated_at - old controller.updated_at)
+
   match event.action {
     :set(number, mode, division) => _ = controller.set(number, mode, division, event.conditions)
     :swap(number, place) => _ = controller.swap(number, place, event.conditions)

@@ -27,13 +27,20 @@ pub fn State.latest_update(self) -> Milliseconds {
 pub fn State.plug_in(edit self, limit: Watts) {
   claim @saved_limit() == limit and identical(@rigs, old @rigs)
   claim if (old self).is_valid() { @is_valid() }
+
+  spec at_start = (old self).conditions((old self).latest_update())
   claim every id: PackId {
     if (old @packs).row(id) is some(was) {
-      @packs.row(id) is some(saved)
-        and saved.is_caught_up(was, (old self).conditions((old self).latest_update()))
+      @packs.row(id) is some(saved) and saved.is_caught_up(was, at_start)
     } else {
       @packs.row(id) is none
     }
+  }
+
+  claim every id: PackId {
+    keeps_pack_rules((old self).controller(id), @controller(id), (old self).limit())
+  } by {
+    resting_keeps_rules((old self).controller(id), @controller(id), at_start)
   }
 
   conditions = @conditions(@latest_update())

@@ -121,6 +121,7 @@ pub fn State.shoot(
   if handled is :fresh(_) {
     @put_members(rig.lineup, members)
     @rigs.put(id, rig)
+    prove every pack in lineup.packs { keeps_heat((old self).controller(pack), @controller(pack)) }
     prove if (old self).is_valid() { @is_in_order(id) }
     prove if (old self).is_valid() { @is_valid() } by { reseating_keeps_valid(old self, self, id) }
   }
