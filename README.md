@@ -1,17 +1,19 @@
 # Portrait studio flash packs
-A UDP server that simulates 1,000 studio flash packs, each with four heads and a spare. Capture
-software sends power levels and numbered triggers, and gets back what each head really put out.
-Several packs can be fired as one rig, on one wall outlet if need be.
+A school portrait company wants every child in a long day to be lit alike, though quick shooting drains its
+flash packs and heats their lamps. This program is a UDP server that simulates those packs. Capture software
+sends it power levels and numbered triggers. Each reply says what every head really put out, so a weak or dark
+frame can be retaken at once, and a trigger that's sent twice never fires twice.
+
+There are 1,000 packs, each with four heads and a spare. Several packs can be fired as one rig, on one wall
+outlet if need be.
+
+## Taking a portrait
+Run this in bash, from the project's folder. It builds the server, starts it on new data, and lights one
+portrait. The comments show the replies.
 
     stet build
-    tmp/main --port 7400
-
-It listens on 127.0.0.1 only, and has no sign-in. `--data FOLDER` is where the packs are saved
-(`data` by default), and `--outlet-watts N` is the most that each outlet gives, from 1 to 10,000. The limit
-is saved with the packs, and stays until another is given. New data gets 1,500 W, and so does older data
-that can't show what its limit was. Each start logs the limit in force, as in `outlet limit: 500 W`.
-Then, in another bash:
-
+    tmp/main --port 7400 --data "$(mktemp -d)" &
+    sleep 1
     exec 3<>/dev/udp/127.0.0.1/7400
     ask() { echo "$*" >&3; head -n 1 <&3; }
 
@@ -22,8 +24,22 @@ Then, in another bash:
     ask FIRE 1 1                         # OK FIRE 1 1 full out=800,400,200,100 ready_ms=1000 repeat
     sleep 1.1
     ask SET 1 2 matched 400,200,100,50   # OK SET 1 2 out=400,200,100,50 dumped=750 ready_ms=0
+    kill $!
+
+The first request sets pack 1's four heads, in joules, and learns that the pack needs a second to charge.
+Trigger 1 then gives a full flash. Trigger 2 comes too soon, so the pack holds its fire, and says how much of
+that second is left. A copy of trigger 1 gets its first reply, and fires nothing. The last request turns the
+pack down, which dumps the charge that it no longer needs.
+
+The server listens on 127.0.0.1 only, and has no sign-in. It takes these options:
+- `--port PORT` is where it listens.
+- `--data FOLDER` is where the packs are saved, which is `data` by default.
+- `--outlet-watts N` is the most that each outlet gives, from 1 to 10,000. This limit is saved with the packs,
+  and stays until another is given. New data gets 1,500 W, and so does older data that can't show what its
+  limit was. Each start logs the limit in force, as in `outlet limit: 500 W`.
 
 ## A pack
+The figures for the bank and for heat are our own, and the owner has accepted them.
 - **The bank** holds 2,520 J in 24 capacitors, four each of 320, 160, 80, 40, 20 and 10 J. Those in
   use share one voltage, which can be set in 10,000 steps. The division among the heads sets their
   ratios, and the voltage sets the power.
@@ -140,93 +156,120 @@ Copy it again, and don't remove `state.end` to get past that. Even a whole copy 
 before it was made, and nothing in the log says that it's out of date.
 
 ## What's proved
-**Of one pack,** whatever requests reach it, and in whatever order:
-- Each capacitor feeds at most one head. No head gets more than its own capacitors hold, and the light
-  is exactly what left the bank.
-- A trigger changes the pack only if its number is higher than any before, and nothing else fires a
-  pack but its rig's SHOOT. A repeat of one of the latest 32 gets the very answer that was first given,
-  and an older one is stale. A repeat of the latest accepted SET gets its first answer too.
-- In matched mode, all heads fire at their set levels or none does. A pack that's charged and cool
-  does fire them, and a frame is called full exactly when it has those levels and isn't dark.
-- A head keeps the heat of all that it puts out, and loses 100 W and no more, in any place or as the
-  spare. Once it has 12,000 J it stays dark until it's down to 6,000 J, whatever settings, triggers,
-  SWAPs, RIGs and SHOOTs are sent meanwhile.
-- A SWAP is made exactly when its number is higher than any before, so a copy never swaps again. A
-  repeat of the latest, with the same head, gets its first answer.
-- A SWAP exchanges the spare with the head that it names, and leaves the other heads, the settings, the
-  charge and the pack's turn at its outlet alone. Unless one of the two heads is overheated, the next
-  frame is lit just as it would have been without the SWAP. A spare that isn't overheated adds no wait.
+In short, the compiler proves that a pack or a rig gives the light that it reports, that it never acts twice on
+one number, and that it never charges or cools faster than time allows. That holds for any requests that reach
+it, in any order. The way there and back, through the socket, the clock and the disk, is mostly only tested.
+
+### Levels
+- Set levels are within 3% of those that were asked for. Levels are refused only if no division at any voltage
+  step comes that close.
+- No other division has its worst head nearer its level, to one part in a million. So an exact one is chosen
+  when there is one.
+- Heads that are asked for the same level get the same set level, and one that's asked for less never gets more.
+
+### Light
+- Each capacitor feeds at most one head. No head gets more than its own capacitors hold, and the light is
+  exactly what left the bank.
+- In matched mode, all heads fire at their set levels or none does. A pack that's charged and cool does fire them.
+- On a SHOOT, every head in the rig gives its set level or none gives anything. They do fire if every pack is
+  ready and some head is on.
+- No head is ever brighter than its set level, and in a weak frame the heads that fire keep their ratios.
+- A frame is called full exactly when it has the set levels and isn't dark. The reason for a weak or held frame
+  is the true one.
+
+### Repeats
+- A trigger, a SWAP or a SHOOT acts exactly when its number is higher than any before, however the pack or the
+  rig has changed meanwhile. Nothing but a trigger or its rig's SHOOT fires a pack.
+- A repeat of one of the latest 32 triggers or SHOOTs gets the very answer that was first given, and an older
+  one is stale.
+- A repeat of the latest accepted SET or RIG, or of the latest SWAP with the same head, gets its first answer too.
+- A request that's a repeat, `stale` or `taken` changes nothing.
+
+### Heat and the spare
+- A head keeps the heat of all that it puts out, and loses 100 W and no more, in any place or as the spare.
+- Once a head has 12,000 J, it stays dark until it's down to 6,000 J, whatever is sent meanwhile.
+- A SWAP exchanges the spare with the head that it names. It leaves the other heads, the settings, the charge
+  and the pack's turn at its outlet alone.
+- Unless one of the two heads is overheated, the next frame is lit just as it would have been without the SWAP.
+  A spare that isn't overheated adds no wait.
 - A spare that goes into a ready pack, in a place that's on, stays dark for just as long as it still had to
   cool, if nothing else changes meanwhile. From then on the next frame is full.
-- Over any run of requests, a pack gives no more light than it began with and its outlet could supply.
-  Charge leaves the bank only as light, or as a surplus that a SET reports.
-- No head is ever brighter than its set level, and in a weak frame the heads that fire keep their ratios.
-- The reason for a weak or held frame is the true one.
-- Set levels are within 3% of those that were asked for, and levels are refused only if no division
-  at any voltage step comes that close. No other division has its worst head nearer its level, to one
-  part in a million, so an exact one is chosen when there is one.
-- Heads that are asked for the same level get the same set level, and one that's asked for less never
-  gets more.
+
+### Charge and waiting
+- Over any run of requests, a pack gives no more light than it began with and its outlet could supply. Charge
+  leaves the bank only as light, or as a surplus that a SET reports.
+- From one change to the next, the packs on a shared outlet together gain exactly what its limit supplies, or
+  all that they need if that's less. Each waits for just those before it, and no change charges it before its turn.
+- The `ready_ms` in the first answer to a numbered request is long enough, and no longer than it has to be, if
+  nothing else changes meanwhile. It can turn out too short if an earlier pack takes a shared outlet back, or if
+  the server restarts.
+
+### What a request touches
+- A SET, a trigger or a SWAP acts on the pack that it names. Packs that share its outlet may have their turns
+  changed, and no other is touched.
+- On a SHOOT, each of the rig's packs loses just the charge and gains just the heat of its light, in the same
+  change that records the answer. No other pack is touched.
+- A RIG leaves its old and new packs' settings alone, and gives them just the charge and cooling that were due.
+- No pack is in two rigs. A RIG is `taken` exactly when its number is new and one of its packs is in another rig.
 - Reading a request and running a pack never panic.
 
-**Of rigs:**
-- On a SHOOT, every head in the rig gives its set level or none gives anything. They do fire if every pack
-  is ready and some head is on, and otherwise the reason is the true one. Each pack loses just that
-  charge and gains just that heat, in the change that saves the answer, and no other pack is touched.
-- A SHOOT fires only if its number is higher than any before, however the rig has changed meanwhile. A
-  repeat of one of the latest 32, or of the latest accepted RIG, gets its first answer.
-- No pack is in two rigs. A RIG is `taken` exactly when its number is new and one of its packs is in
-  another rig, and then nothing changes. A RIG leaves its old and new packs' settings alone, and gives
-  them just the charge and cooling that were due by then.
-- From one change to the next, the packs on a shared outlet together gain exactly what its limit
-  supplies, or all that they need if that's less, and each waits for just those before it. No change
-  charges a pack before its turn.
+### Saving and restarting
+- No saved change turns back a pack's or a rig's numbers or time, changes its settings or packs under a number
+  that's been used, or rewrites the answer to a trigger, a SWAP or a SHOOT. This is also checked on every save.
+- No saved change cools a head or charges a bank faster than time allows, and only a SWAP with a new number can
+  take a head's heat to another place. This is checked on every save too.
+- A numbered request records its `OK` answer with its pack or rig, even for a dark frame, and the server puts
+  that answer into words only once the store has returned it. That the request changes the store's own state,
+  and not a copy, is only tested, and so it's only tested that the answer is saved.
+- A start finds the time of the latest change to any pack or rig, and hands it to the studio's clock. That the
+  clock then goes on from that time is only tested.
+- No request changes the outlet's limit. A start changes it only to the one that's given, or to 1,500 W if none
+  is given and the data has none. Each pack then has just the charge that the old limit had given it by the
+  latest change.
 
-**Of `ready_ms`:** in the first answer to a SET, a trigger, a SWAP, a RIG or a SHOOT, the wait is long
-enough and no longer than it has to be, if nothing else changes meanwhile. It can turn out too short if
-an earlier pack takes a shared outlet back, or if the server restarts.
-
-**Of the server:**
-- No saved change turns back a pack's or a rig's numbers or time, changes its settings or packs under a
-  number that's been used, or rewrites the answer to a trigger, a SWAP or a SHOOT. None cools a head or
-  charges a bank faster than time allows, and only a SWAP with a new number can take a head's heat to
-  another place. These rules are also checked on every save.
-- A SET, a trigger or a SWAP acts on the pack that it names. Packs that share its outlet may have their
-  turns changed, and no other is touched.
-- The `OK` answer to a numbered request, even for a dark frame, is saved with its pack or rig before it's
-  put into words. Errors aren't saved.
-- A restart takes up the time from the latest change to any pack or rig. When `--outlet-watts` changes,
-  each pack starts with just the charge that the old limit had given it by then.
-- No request changes the outlet's limit. A start changes it only to the one that's given, or to 1,500 W if
-  none is given and the data has none.
-
-**Where the proofs stop.** They cover what a pack or a rig does with a request that reaches it, and not
-that the server passes every request on. They take the store's word that it keeps what it has saved on
-disk, and the clock's word for the time, in whole milliseconds. The rules about turns at an outlet, and
-about which rig a pack is in, assume that only this server wrote the data, since they aren't checked
-when it starts.
+### Where the proofs stop
+They cover what a pack or a rig does with a request that reaches it, and not that the server passes every
+request on or saves what comes of it. They take the store's word that it keeps what it has saved on disk, and
+the studio clock's word for the time, in whole milliseconds. The rules about turns at an outlet, and about which
+rig a pack is in, assume that only this server wrote the data, since they aren't checked when it starts.
 
 ## What's only tested
-- That a SET, a trigger, a SWAP, a RIG or a SHOOT is on disk before it's answered, and acts once and as a
-  whole through races, crashes, power failures and a failing disk. That a SET or a trigger is answered
-  however slow the disk is, even in a shutdown.
-- That the clock runs at the real rate and ignores the date, and that a restart with another
-  `--outlet-watts` puts the new limit in force. That each start logs the limit, and that data from earlier
-  builds keeps the one that it saved.
-- That a trigger can be taken late, and what a start does with data that's missing or cut short.
-- That every well-formed request is passed on to its pack or rig, and gets an error, such as
-  `unmatchable` or `retry`, only when it should.
-- The text of requests and replies, including the word `repeat`, and sending each reply to its client.
-- What STATUS and RIGSTATUS say, including that `spare_cool_ms` is the wait that the spare has.
-- That of equally close divisions, the one with the highest voltage is chosen.
-- Whole shoots of packs and of rigs against plain models, two packs through generated restarts, and the
-  built server with all 1,000 packs and all 1,000 rigs in use.
+- A numbered request and its answer are on disk before the reply is sent. It acts once and as a whole through
+  races, crashes, power failures and a failing disk.
+- A SET or a trigger is answered however slow the disk is, even in a shutdown.
+- The clock goes on from the latest change after a restart, runs at the real rate and ignores the date.
+- A restart with another `--outlet-watts` puts the new limit in force, each start logs the limit, and data from
+  earlier builds keeps the one that it saved.
+- A trigger can be taken late, and a start deals with missing or cut data as described above.
+- Every well-formed request is passed on to its pack or rig, and gets an error, such as `unmatchable` or
+  `retry`, only when it should.
+- Requests and replies have the text that's shown above, including the word `repeat`, and each reply goes to
+  its own client.
+- STATUS and RIGSTATUS tell the truth, and `spare_cool_ms` is the wait that the spare has.
+- Of equally close divisions, the one with the highest voltage is chosen.
+
+The tests also run whole days of packs and of rigs against plain models, two packs through generated restarts,
+and the built server with all 1,000 packs and all 1,000 rigs in use. To check everything, run
+`stet prove --thorough` and then `stet test --thorough --scripts`.
 
 ## The code
-In src/, each of these builds on the ones before it: `bank` (capacitors and switches), `division`
-(matching levels), `head` (heat), `pack` (charge, flashes and the spare), `controller` (numbered
-requests), `lineup` (taking turns and firing together) and `rig` (a rig's numbered requests). None of them
-waits or reads a clock. Around them are `requests` and `replies` (the text), `state` (what's saved, and its
-rules), `studio` (the time), `outlet` (the limit at a start), `commands` and `main` (the socket). `runs` has
-only proofs, about whole runs of requests, and `proofs/seating` has those about which rig a pack is in, and
-its turn.
+A request goes from `main` to `commands`, which reads it with `requests`, makes its change to the `state`, and
+words the answer with `replies`. src/numbering.stet lists the method and the type of answer for each command.
+
+| In src/ | What it has |
+|-|-|
+| `main`, `commands` | The socket, and carrying out each request |
+| `requests`, `replies` | The protocol's text |
+| `studio`, `outlet` | The clock, and the outlet's limit at a start |
+| `state` | What's saved. Its parts in state/ have the changes to `packs` and `rigs`, those for `restarts`, and the `rules` that they all keep |
+| `rig`, `lineup` | A rig's numbered requests, and how its packs take turns and fire together |
+| `controller`, `pack` | A pack's numbered requests, and its charge, flashes and spare |
+| `head`, `division`, `bank` | Heat, matching levels, and the capacitors and switches |
+| `numbering`, `ids`, `quantities` | Request numbers, the ids of packs and rigs, and units |
+| proofs/ | Only proofs: `runs` about whole runs of requests, and `seating` about which rig a pack is in, and its turn |
+
+Nothing from `state` down waits or reads a clock.
+
+A module's tests are in the .tests file beside it, and src/helpers.tests has what several of them share.
+src/main.tests and src/scenes run the whole server on a simulated network, disk and clock, and src/models has
+the tests against plain models. test/run.stet runs the built server at its largest.
