@@ -120,6 +120,18 @@ pub fn swap_leaves_the_light_alone(
 
   prove with_swap.charge == without.charge and with_swap.division == without.division
 
+  // The heads that stay cool just as far in two stretches as in one.
+  prove every head in 0..head_count {
+    head == place
+      or with_swap.heads[head].follows(
+        unswapped.pack.heads[head],
+        max(now - unswapped.updated_at, 0),
+        0,
+      )
+  }
+
+  prove not with_swap.heads[place].is_overheated
+
   fire_alike(edit with_swap, edit without)
 }
 

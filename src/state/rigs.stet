@@ -53,7 +53,10 @@ pub fn State.arrange(
   }
 
   claim every pack: PackId {
-    keeps_charge((old self).controller(pack), @controller(pack), @limit())
+    keeps_pack_rules((old self).controller(pack), @controller(pack), @limit())
+  } by {
+    resting_keeps_rules((old self).controller(pack), @controller(pack), start)
+    resting_keeps_rules((old self).controller(pack), @controller(pack), (old self).conditions(now))
   }
 
   var rig = @rig(id), members = @members(lineup)
@@ -110,18 +113,27 @@ pub fn State.shoot(
     lineup.packs.has(pack) or identical(@packs.row(pack), (old @packs).row(pack))
   }
 
-  claim every pack: PackId { keeps_heat((old self).controller(pack), @controller(pack)) }
   claim every pack: PackId {
-    keeps_charge((old self).controller(pack), @controller(pack), @limit())
+    keeps_pack_rules((old self).controller(pack), @controller(pack), @limit())
   }
 
   var rig = @rig(id)
   var members = @members(rig.lineup)
   handled = rig.shoot(id, number, edit members, @conditions(now))
-  if handled is :fresh(_) {
+  if handled is :fresh(fresh) {
     @put_members(rig.lineup, members)
     @rigs.put(id, rig)
-    prove every pack in lineup.packs { keeps_heat((old self).controller(pack), @controller(pack)) }
+    prove every i, pack in lineup.packs {
+      keeps_pack_rules((old self).controller(pack), @controller(pack), @limit())
+    } by {
+      firing_keeps_rules(
+        (old self).controller(pack),
+        @controller(pack),
+        @conditions(now),
+        fresh.light.outputs[i],
+      )
+    }
+
     prove if (old self).is_valid() { @is_in_order(id) }
     prove if (old self).is_valid() { @is_valid() } by { reseating_keeps_valid(old self, self, id) }
   }

@@ -126,6 +126,15 @@ proof fn resting_keeps_rules(was: Controller, rested: Controller, conditions: Co
   claim if rested.is_rested(was, conditions) { keeps_pack_rules(was, rested, conditions.limit) }
 }
 
+proof fn firing_keeps_rules(
+  was: Controller,
+  fired: Controller,
+  conditions: Conditions,
+  light: [Energy; head_count],
+) {
+  claim if fired.follows(was, conditions, light) { keeps_pack_rules(was, fired, conditions.limit) }
+}
+
 inline fn all_rigs(before: State, after: State, rule: fn(Rig, Rig) -> Bool) -> Bool {
   after.rigs.all_changes(before.rigs, (_, was, changed) => rule(was else Rig(), changed else Rig()))
 }
