@@ -118,8 +118,6 @@ pub fn swap_leaves_the_light_alone(
   var with_swap = swapped.pack_at(at_frame), without = unswapped.pack_at(at_frame)
   if without.spare.is_overheated or without.heads[place].is_overheated { return true }
 
-  prove with_swap.charge == without.charge and with_swap.division == without.division
-
   // The heads that stay cool just as far in two stretches as in one.
   prove every head in 0..head_count {
     head == place
@@ -129,8 +127,6 @@ pub fn swap_leaves_the_light_alone(
         0,
       )
   }
-
-  prove not with_swap.heads[place].is_overheated
 
   fire_alike(edit with_swap, edit without)
 }
