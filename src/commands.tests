@@ -10,8 +10,8 @@ with Fs, Disk, FileInfo, FileControl = FakeDisk.new()
 
 type Server { store: saved_state.OpenStore<State>, studio: Studio }
 
-// Starts on whatever data there is, as main does. `given` is the --outlet-watts flag. main.tests
-// checks what a start logs.
+// Starts on whatever data there is, as main does. `given` is the --outlet-watts flag.
+// scenes/outlet.tests checks what a start logs.
 fn start(given: Watts? = none) -> Server {
   sim.set_max_delay(0ms)  // Time passes only where a test says so.
   var store = database.open_in("data")
